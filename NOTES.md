@@ -1,0 +1,19 @@
+# Notes
+
+## Open questions about the spec
+The spec is a brief, so the owner should check these choices.
+
+- **What counts as a blink, a jump or a flat channel?** A blink is a large swing from a channel's lowest value to its highest, a jump is a large step between two neighboring samples, and a flat channel hardly moves in the whole window. The recorder sets the three limits. A channel that's flat for only part of a window isn't rejected as flat.
+- **Is flatness judged after the reference is subtracted?** No, before. Afterward a dead electrode would carry the reference's signal and look alive, and a healthy reference would be all zeros.
+- **Does a condition stop at "enough"?** No. Later trials still join its average, until the recorder ends the session.
+- **Does a session outlive its connection?** No. Nothing is saved or shared, so each running average is sent as soon as it changes.
+- **Who may connect?** Anyone who can reach the address. There's no sign-in or encryption, and a client sees only what it sent itself.
+
+## Rules that must always hold
+1. Every accepted trial has exactly the agreed number of samples on every channel, aligned to its marker.
+2. A rejected or missed trial never affects an average. An average is the mean of its own condition's accepted trials, each counted once.
+3. A marker that's too late for the retained samples is reported as missed, and no other marker is.
+4. Overlapping trials each get their full window, however the recorder splits its samples into messages.
+5. A trial with a blink, a jump, a flat channel or a lost sample is never accepted, and a clean one is never rejected.
+6. Every marker gets exactly one answer, if the recorder ends its session.
+7. "Enough" is said once, as soon as every condition has the trials that it wants, and never before.
