@@ -1,0 +1,28 @@
+// trial-cutter --listen HOST:PORT
+//
+// Cuts streaming scalp recordings into trials around stimulus markers. Each connection is one
+// recording session, and README.md describes its messages.
+
+import cli
+import net
+import tasks
+import server/listener
+import ./talk
+
+data Options is cli.Cli {
+  listen: net.Address,  // where recorders connect
+}
+
+// The exit code is 2 for a bad option, and 1 for any other failure.
+fn main() {
+  Options { listen: address } = cli.read<Options>("trial-cutter")
+  has_listened = listener.serve(
+    address.host,
+    address.port,
+    talk.options,
+    port => Console.line("listening on {address.line_with_port(port)}"),
+    connection => talk.handle_connection(edit connection),
+    talk.send_goodbye,
+  )
+  if not has_listened { tasks.quit(1) }
+}

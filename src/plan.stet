@@ -1,0 +1,70 @@
+// What a recorder and the server agree on at the start of a session.
+import json { Json }
+
+// These quotas bound a session's memory. A value is one channel's voltage at one sample.
+pub const max_channels = 1024
+pub const max_conditions = 256
+pub const max_retained_samples = 1_000_000
+pub const max_trial_values = 1_000_000
+pub const max_retained_values = 8_000_000
+pub const max_average_values = 8_000_000
+
+pub const max_markers = 1_000_000
+
+pub type Name = Text where 1 <= it.size <= 64
+pub type SampleCount = Int where 1 <= it <= max_retained_samples
+pub type TrialCount = Int where 1 <= it <= max_markers
+
+// The first message of a session, as the recorder sent it.
+pub data Setup is Json {
+  channels: List<Name>,
+  before: SampleCount,
+  after: SampleCount,
+  retain: SampleCount,
+  conditions: Map<Name, TrialCount>,
+}
+
+pub data Condition { name: Name, wanted: TrialCount }
+
+// A setup that has been checked.
+pub data Plan {
+  channels: List<Name>,
+  before: SampleCount,  // the samples of a trial that come before its marker
+  after: SampleCount,   // the marker's own sample, and those that follow it
+  retain: SampleCount,  // how many of the latest samples are kept for late markers
+  conditions: List<Condition>,
+} where 1 <= channels.size <= max_channels and before + after <= retain
+
+pub data BadSetup { problem: Text }
+
+pub fn Plan.new(setup: Setup) -> Plan fails BadSetup {
+  Setup { channels, before, after, retain, .. } = setup
+  conditions = setup.conditions.map((name, wanted) => Condition { name, wanted })
+  if not (1 <= channels.size <= max_channels) {
+    refuse("there must be 1 to {max_channels} channels")
+  }
+
+  if Set.of(channels).size < channels.size { refuse("two channels have the same name") }
+  if not (1 <= conditions.size <= max_conditions) {
+    refuse("there must be 1 to {max_conditions} conditions")
+  }
+
+  if before + after > retain { refuse("retain must be at least before + after") }
+
+  trial_values = channels.size * (before + after)
+  check_quota("a trial", trial_values, max_trial_values)
+  check_quota("the retained samples", channels.size * retain, max_retained_values)
+  check_quota("the averages", conditions.size * trial_values, max_average_values)
+  Plan { channels, before, after, retain, conditions }
+}
+
+fn refuse(problem: Str) -> never fails BadSetup { fail BadSetup { problem } }
+
+fn check_quota(what: Str, values: Int, quota: Int) fails BadSetup {
+  if values > quota {
+    refuse("{what} would hold {values} values, and the limit is {quota}")
+  }
+}
+
+// The number of samples in every trial.
+pub fn Plan.trial_size(self) -> Size { @before + @after }

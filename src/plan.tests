@@ -1,0 +1,43 @@
+fn names(count: Size) -> List<Name> { List.filled_by(count, i => "n{i}") }
+
+fn setup(channels: Size, after: SampleCount, retain: SampleCount, conditions: Size = 1) -> Setup {
+  Setup {
+    channels: names(channels),
+    before: 1,
+    after,
+    retain,
+    conditions: Map.of(names(conditions), name => (name, TrialCount(1))),
+  }
+}
+
+// Returns why the setup is refused, or "" if it isn't.
+fn problem(setup: Setup) -> Text {
+  _ = Plan(setup) catch e { return e.problem }
+  ""
+}
+
+test "a setup needs channels with different names, and a condition" {
+  expect problem(setup(0, 1, 2)) == "there must be 1 to 1024 channels"
+  expect problem(setup(1, 1, 2, conditions: 0)) == "there must be 1 to 256 conditions"
+  expect problem(Setup { ..setup(2, 1, 2), channels: ["Cz", "Cz"] })
+    == "two channels have the same name"
+}
+
+test "the retained samples must hold a whole trial" {
+  expect problem(setup(1, 4, 5)) == ""
+  expect problem(setup(1, 4, 4)) == "retain must be at least before + after"
+}
+
+test "each quota can be reached, but not passed" {
+  expect problem(setup(1024, 1, 2, conditions: 256)) == ""
+  expect problem(setup(1025, 1, 2)) == "there must be 1 to 1024 channels"
+  expect problem(setup(1, 1, 2, conditions: 257)) == "there must be 1 to 256 conditions"
+
+  expect problem(setup(1000, 999, 8000, conditions: 8)) == ""
+  expect problem(setup(1000, 1000, 8000))
+    == "a trial would hold 1001000 values, and the limit is 1000000"
+  expect problem(setup(1000, 999, 8001))
+    == "the retained samples would hold 8001000 values, and the limit is 8000000"
+  expect problem(setup(1000, 999, 8000, conditions: 9))
+    == "the averages would hold 9000000 values, and the limit is 8000000"
+}

@@ -1,0 +1,61 @@
+// Handles one connection: it reads each request, and sends the replies.
+import net
+import server/listener { Connection }
+import ./plan { Plan }
+import ./protocol { Ready, Reply, Request, max_line_size }
+
+// A volunteer may rest between blocks of tones, and closing the connection would lose the averages.
+const longest_pause = 1h
+
+pub const options: listener.Options = listener.Options {
+  shutdown_timeout: 4s,
+  read_timeout: 60s,
+  files_per_connection: 0,
+}
+
+pub fn handle_connection(edit connection: Connection) {
+  // A bad first line closes the connection, since the client may be speaking some other protocol.
+  first = read_request(edit connection) else return
+  :setup(setup) =
+    first else return send(edit connection, protocol.error("the first message must be a setup"))
+  plan = Plan(setup) catch e { return send(edit connection, protocol.error(e.problem)) }
+  connection.idle_timeout = longest_pause
+  send(edit connection, :ready(Ready { trial_size: plan.trial_size() }))
+
+  // From here on a bad line is only refused, so that it doesn't cost the whole recording.
+  loop {
+    match read_request(edit connection) else continue {
+      :setup(_) => send(edit connection, protocol.error("the session is already set up"))
+      :end => return
+    }
+  }
+}
+
+// Returns none if the next line isn't a request, after telling the client why.
+fn read_request(edit connection: Connection) -> Request? {
+  connection.mark_idle()  // A shutdown doesn't wait for a connection that is between requests.
+  line = connection.read_line(max_line_size) catch :too_long {
+    send(edit connection, protocol.error("a line may have at most {max_line_size} bytes"))
+    connection.skip_line()
+    return none
+  }
+
+  protocol.parse(line) catch e {
+    send(edit connection, protocol.error("{e}"))
+    none
+  }
+}
+
+fn send(edit connection: Connection, reply: Reply) { connection.send(reply.line()) }
+
+// The listener calls this whenever a connection ends, unless handle_connection returned normally.
+pub fn send_goodbye(socket: net.Conn, reason: listener.EndReason) {
+  message = match reason {
+    :full => "the server is full"
+    :draining => "the server is shutting down"
+    :idle => "the connection was silent for too long"
+    :too_long | :stopped(_) | :closed | :aborted => return
+  }
+
+  _ = Net.write(socket, protocol.error(message).line())
+}
