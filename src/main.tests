@@ -53,9 +53,42 @@ test "a connection that doesn't begin with a good setup is closed" with scenario
 test "a bad line later on is refused, and the session goes on" with scenarios {
   with_server(() => {
     expect send(setup) == [ready]
-    expect send(`{"type":"dance"}`) == [error(`"type": must be setup or end`)]
+    expect send(`{"type":"dance"}`) == [error(`"type": must be setup, samples, status or end`)]
     expect send("x".repeat((1 << 20) + 1)) == [error("a line may have at most 1048576 bytes")]
     expect send(setup) == [error("the session is already set up")]
+  })
+}
+
+fn samples(first: Int, rows: Str) -> Text {
+  `{"type":"samples","first":` + "{first},\"rows\":{rows}}"
+}
+
+fn next_sample() -> Int {
+  json.parse(send(`{"type":"status"}`)[0]).at("next_sample").int() catch _ { panic("no status") }
+}
+
+test "samples may skip ahead, but can't go back" with scenarios {
+  with_server(() => {
+    expect send(setup) == [ready]
+    expect send(samples(0, "[[1,2],[3.5,-4e-1]]")) == []
+    expect next_sample() == 2
+    expect send(samples(1, "[[1,2],[3,4]]")) == [error("samples can't go back: the next one is 2")]
+    expect send(samples(10, "[[1,2]]")) == []
+    expect next_sample() == 11
+  })
+}
+
+test "a block with one bad row is refused whole" with scenarios {
+  with_server(() => {
+    expect send(setup) == [ready]
+    expect send(samples(0, "[[1,2],[3]]"))
+      == [error("each row must have 2 values, one for each channel")]
+    expect send(samples(0, "[[1,2],[3,10000000.001]]"))
+      == [error(`"rows[1][1]": must be -10000000.0 to 10000000.0`)]
+    expect send(samples(0, `[[1,2],[3,"NaN"]]`)) == [error(`"rows[1][1]": must be a finite number`)]
+    expect send(samples(999_999_999_999_999, "[[1,2],[3,4]]"))
+      == [error("a sample's number may be at most 999999999999999")]
+    expect next_sample() == 0
   })
 }
 

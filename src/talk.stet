@@ -2,7 +2,8 @@
 import net
 import server/listener { Connection }
 import ./plan { Plan }
-import ./protocol { Ready, Reply, Request, max_line_size }
+import ./protocol { Ready, Reply, Request, Samples, max_line_size }
+import ./session { Session }
 
 // A volunteer may rest between blocks of tones, and closing the connection would lose the averages.
 const longest_pause = 1h
@@ -22,13 +23,26 @@ pub fn handle_connection(edit connection: Connection) {
   connection.idle_timeout = longest_pause
   send(edit connection, :ready(Ready { trial_size: plan.trial_size() }))
 
+  var session = Session(plan)
+
   // From here on a bad line is only refused, so that it doesn't cost the whole recording.
   loop {
     match read_request(edit connection) else continue {
       :setup(_) => send(edit connection, protocol.error("the session is already set up"))
+      :samples(samples) => add_samples(edit connection, edit session, samples)
+      :status => send(edit connection, :status(protocol.status(session)))
       :end => return
     }
   }
+}
+
+fn add_samples(edit connection: Connection, edit session: Session, samples: Samples) {
+  rows = samples.in_nanovolts()
+  session.check_block(samples.first, rows) catch refusal {
+    return send(edit connection, protocol.error("{refusal}"))
+  }
+
+  for at, row in take rows { session.add_sample(samples.first + at, row) }
 }
 
 // Returns none if the next line isn't a request, after telling the client why.

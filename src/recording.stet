@@ -1,0 +1,58 @@
+// The latest samples of a stream. Samples are numbered by the recorder, which skips the numbers of
+// any that it lost.
+import ./volts { Reading }
+
+// Every JSON reader can hold such a number exactly.
+pub const max_sample_number = 999_999_999_999_999
+pub type SampleNumber = Int where 0 <= it <= max_sample_number
+
+// Every channel's reading at one sample.
+pub type Row = List<Reading>
+
+data Slot { number: SampleNumber, row: Row }
+
+// A ring, in which sample n goes in slot n % size. Each slot says which sample it holds, so a gap
+// of any length takes no work, and what's left from before it can't be taken for a lost sample.
+pub type Recording {
+  pub readonly channels: Size,
+  pub readonly next: Size = 0,  // the number after the newest sample's
+  slots: List<Slot?>,
+} where slots.size >= 1
+  claim every slot in @slots {
+    if slot is some(held) { held.number < @next and held.row.size == @channels }
+  }
+
+pub fn Recording.new(channels: Size, retain: Size) -> Recording {
+  require retain >= 1
+  claim result.channels == channels and result.retain() == retain and result.next == 0
+
+  Recording { channels, slots: List.filled(retain, none) }
+}
+
+pub fn Recording.retain(self) -> Size { @slots.size }
+
+// The number of the oldest sample that's retained. It's negative until the ring has filled.
+pub fn Recording.oldest(self) -> Int { @next - @retain() }
+
+// Returns none for a sample that was lost, is too old, or is yet to come.
+pub fn Recording.get(self, number: Int) -> read Row? {
+  claim if result is some(row) { row.size == @channels and @oldest() <= number < @next }
+
+  if number < max(@oldest(), 0) { return none }
+  slot = try @slots[number % @slots.size]
+  if slot.number == number { slot.row } else { none }
+}
+
+pub fn Recording.add(edit self, number: SampleNumber, take row: Row) {
+  require number >= @next and row.size == @channels
+  claim @next == number + 1 and @channels == old @channels and @retain() == old @retain()
+  claim @get(number) == some(old row)
+
+  // No other sample changes or appears, and only those that are now too old are dropped.
+  claim every other: Int {
+    if other != number and other >= @oldest() { @get(other) == (old self).get(other) }
+  }
+
+  @slots[number % @slots.size] = Slot { number, row }
+  @next = number + 1
+}
