@@ -53,7 +53,8 @@ test "a connection that doesn't begin with a good setup is closed" with scenario
 test "a bad line later on is refused, and the session goes on" with scenarios {
   with_server(() => {
     expect send(setup) == [ready]
-    expect send(`{"type":"dance"}`) == [error(`"type": must be setup, samples, status or end`)]
+    expect send(`{"type":"dance"}`)
+      == [error(`"type": must be setup, samples, marker, status or end`)]
     expect send("x".repeat((1 << 20) + 1)) == [error("a line may have at most 1048576 bytes")]
     expect send(setup) == [error("the session is already set up")]
   })
@@ -89,6 +90,77 @@ test "a block with one bad row is refused whole" with scenarios {
     expect send(samples(999_999_999_999_999, "[[1,2],[3,4]]"))
       == [error("a sample's number may be at most 999999999999999")]
     expect next_sample() == 0
+  })
+}
+
+fn marker(sample: Int, condition: Str = "standard") -> Text {
+  `{"type":"marker","sample":` + "{sample},\"condition\":\"{condition}\"}"
+}
+
+// Each reply's type and, where it has them, its sample and its reason.
+fn gist(replies: [Text]) -> List<Text> {
+  replies.map(line => {
+    reply = json.parse(line) catch _ { panic("a reply isn't JSON") }
+    parts = ["type", "sample", "reason"].map(name => reply.at(name))
+    parts.filter_map(part => part.as_text() else part.as_int().map(n => "{n}")).join(" ")
+  })
+}
+
+// Sends samples in which Cz is the square of the sample's number, and M1 is the number.
+fn stream(from: Size, to: Size) -> List<Text> {
+  rows = List.filled_by(to - from, at => "[{(from + at) * (from + at)},{from + at}]")
+  send(samples(from, "[{rows.join(",")}]"))
+}
+
+test "a trial is sent as soon as its marker and its last sample are both there" with scenarios {
+  with_server(() => {
+    expect send(setup) == [ready]
+    expect send(marker(3)) == []
+    expect stream(0, 4) == []
+    expect stream(4, 5) == [
+      `{"type":"trial","sample":3,"condition":"standard",`
+        + `"values":[[1.000,4.000,9.000,16.000],[1.000,2.000,3.000,4.000]]}`,
+    ]
+    expect gist(send(marker(2))) == ["trial 2"]
+  })
+}
+
+test "a marker is missed once its window's first sample is no longer retained" with scenarios {
+  with_server(() => {
+    expect send(setup) == [ready]
+    expect stream(0, 10) == []
+    expect gist(send(marker(6))) == ["trial 6"]
+    expect send(marker(5)) == [`{"type":"missed","sample":5,"condition":"standard"}`]
+  })
+}
+
+test "overlapping trials are all cut from a block longer than what's retained" with scenarios {
+  with_server(() => {
+    expect send(setup) == [ready]
+    for sample in [4, 2, 3] { expect send(marker(sample)) == [] }
+    expect gist(stream(0, 20)) == ["trial 2", "trial 3", "trial 4"]
+  })
+}
+
+test "a window that the start, a gap or the end cuts short is rejected" with scenarios {
+  with_server(() => {
+    expect send(setup) == [ready]
+    for sample in [1, 5, 21, 22, 23] { expect send(marker(sample)) == [] }
+    expect stream(0, 6)
+      == [`{"type":"rejected","sample":1,"condition":"standard","reason":"incomplete"}`]
+    expect gist(stream(20, 24)) == ["rejected 5 incomplete", "rejected 21 incomplete", "trial 22"]
+    expect gist(send(`{"type":"end"}`)) == ["rejected 23 incomplete", "summary"]
+  })
+}
+
+test "a marker with an unknown condition, or one that's sent again, is refused" with scenarios {
+  with_server(() => {
+    expect send(setup) == [ready]
+    expect stream(0, 4) == []
+    expect send(marker(2, "loud")) == [error("there's no condition named loud")]
+    expect gist(send(marker(2))) == ["trial 2"]
+    expect send(marker(2)) == [error("the standard marker at 2 was already sent")]
+    expect gist(send(marker(2, "deviant"))) == ["trial 2"]
   })
 }
 

@@ -1,22 +1,33 @@
 // The messages of the protocol. Each is a JSON object on a line of its own, named by its "type".
 import json { Json }
-import ./plan { Setup }
+import ./plan { Name, Plan, Setup }
 import ./recording { Row, SampleNumber }
-import ./session { Session }
-import ./volts { SentReading }
+import ./session { Answer, Session }
+import ./volts { Microvolts, SentReading }
 
 pub const max_line_size = 1 << 20
 
-pub type Request = setup(Setup) | samples(Samples) | status | end
+pub type Request = setup(Setup) | samples(Samples) | marker(Marker) | status | end
 pub Request is Json { tag = :member("type") }
 
 pub data Samples { first: SampleNumber, rows: List<List<SentReading>> }
+pub data Marker { sample: SampleNumber, condition: Name }
 
-pub type Reply = ready(Ready) | status(Status) | error(Problem)
+pub type Reply =
+  | ready(Ready)
+  | trial(Trial)
+  | rejected(Rejected)
+  | missed(Marker)
+  | status(Status)
+  | summary(Status)
+  | error(Problem)
+
 pub Reply is Json { tag = :member("type") }
 
 pub data Ready { trial_size: Size }
-pub data Status { next_sample: Size }
+pub data Trial { sample: SampleNumber, condition: Name, values: List<List<Microvolts>> }
+pub data Rejected { sample: SampleNumber, condition: Name, reason: Text }
+pub data Status { next_sample: Size, waiting: Size }
 pub data Problem { message: Text }
 
 // Unknown fields are refused, so that a misspelled setting can't go unnoticed.
@@ -30,6 +41,21 @@ pub fn Samples.in_nanovolts(self) -> List<Row> {
 
 pub fn Reply.line(self) -> Text { json.encode(self) + "\n" }
 
-pub fn status(session: Session) -> Status { Status { next_sample: session.recording.next } }
+pub fn answer(plan: Plan, answer: Answer) -> Reply {
+  sample = answer.marker.sample
+  condition = plan.conditions[answer.marker.condition].name
+  match answer.outcome {
+    :accepted(trial) => :trial(Trial { sample, condition, values: in_microvolts(trial) })
+    :incomplete => :rejected(Rejected { sample, condition, reason: "incomplete" })
+  }
+}
+
+fn in_microvolts(waves: [List<volts.Reading>]) -> List<List<Microvolts>> {
+  waves.map(wave => wave.map(value => volts.to_microvolts(value)))
+}
+
+pub fn status(session: Session) -> Status {
+  Status { next_sample: session.recording.next, waiting: session.waiting.size }
+}
 
 pub fn error(message: Str) -> Reply { :error(Problem { message }) }

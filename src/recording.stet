@@ -9,6 +9,9 @@ pub type SampleNumber = Int where 0 <= it <= max_sample_number
 // Every channel's reading at one sample.
 pub type Row = List<Reading>
 
+// A stretch of the recording, as a list of readings for each channel.
+pub type Window = List<List<Reading>>
+
 data Slot { number: SampleNumber, row: Row }
 
 // A ring, in which sample n goes in slot n % size. Each slot says which sample it holds, so a gap
@@ -55,4 +58,32 @@ pub fn Recording.add(edit self, number: SampleNumber, take row: Row) {
 
   @slots[number % @slots.size] = Slot { number, row }
   @next = number + 1
+}
+
+pub spec fn Recording.has_all(self, start: Int, size: Int) -> Bool {
+  every number in start..start + size { @get(number) is not none }
+}
+
+// Whether `window` is exactly the `size` samples from `start` on.
+pub spec fn Recording.holds(self, start: Int, size: Int, window: [List<Reading>]) -> Bool {
+  window.size == @channels and every channel, readings in window {
+    readings.size == size and every at, reading in readings {
+      @get(start + at) is some(row) and reading == row[channel]
+    }
+  }
+}
+
+// Copies `size` samples from `start` on, or returns none unless they're all there.
+pub fn Recording.window(self, start: Int, size: Size) -> Window? {
+  claim (result is not none) == @has_all(start, size)
+  claim if result is some(window) { @holds(start, size, window) }
+
+  for number in start..start + size {
+    if @get(number) is none { return none }
+  }
+
+  List.filled_by(@channels, channel => List.filled_by(size, at => {
+    row = @get(start + at) else panic("every sample was just found")
+    row[channel]
+  }))
 }

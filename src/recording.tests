@@ -31,3 +31,10 @@ test "a long gap leaves only the newest sample" {
   expect recording.readings(0, 9) == []
   expect recording.readings(max_sample_number - 5, max_sample_number + 5) == [7]
 }
+
+test "a window is whole, or there's none" {
+  recording = recording_of(5, [0, 1, 2, 3, 5, 6])
+  expect recording.window(2, 2) == some([[20, 30]])
+  expect recording.window(5, 2) == some([[50, 60]])
+  expect recording.window(each(1, 3, 4, 6), 2) is none
+}

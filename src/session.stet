@@ -1,12 +1,38 @@
 // One recording session, and its rules. Nothing here waits or does any input or output.
-import ./plan { Plan }
-import ./recording { Recording, Row, SampleNumber, max_sample_number }
+import ./plan { Plan, max_markers }
+import ./recording { Recording, Row, SampleNumber, Window, max_sample_number }
 
-pub type Session { pub readonly plan: Plan, pub readonly recording: Recording }
+pub const max_waiting = 10_000
+
+// `condition` is a position in the plan's conditions.
+pub data Marker { sample: SampleNumber, condition: Size }
+
+pub type Session {
+  pub readonly plan: Plan,
+  pub readonly recording: Recording,
+  pub readonly waiting: List<Marker> = [],  // markers that have no answer yet, earliest first
+  seen: Set<Marker> = Set(),  // so that a marker that's sent again isn't counted twice
+  has_ended: Bool = false,
+}
   claim @recording.channels == @plan.channels.size and @recording.retain() == @plan.retain
+  claim every marker in @waiting { marker.condition < @plan.conditions.size }
+  claim every later in 0..@waiting.size {
+    every earlier in 0..later { @waiting[earlier].sample <= @waiting[later].sample }
+  }
+
+pub type Arrival = in_time | too_late
+pub type Outcome = accepted(Window) | incomplete
+pub data Answer { marker: Marker, outcome: Outcome }
 
 // A message that's refused changes nothing.
-pub type Refusal = repeated_samples(next: Size) | wrong_width(channels: Size) | out_of_numbers
+pub type Refusal =
+  | repeated_samples(next: Size)
+  | wrong_width(channels: Size)
+  | out_of_numbers
+  | unknown_condition(name: Text)
+  | repeated_marker(sample: SampleNumber, name: Text)
+  | too_many_markers
+  | too_many_waiting
 
 pub Refusal is Shown {
   fn text(self) -> Text {
@@ -14,6 +40,10 @@ pub Refusal is Shown {
       :repeated_samples(next) => "samples can't go back: the next one is {next}"
       :wrong_width(channels) => "each row must have {channels} values, one for each channel"
       :out_of_numbers => "a sample's number may be at most {max_sample_number}"
+      :unknown_condition(name) => "there's no condition named {name}"
+      :repeated_marker(sample, name) => "the {name} marker at {sample} was already sent"
+      :too_many_markers => "a session may have at most {max_markers} markers"
+      :too_many_waiting => "at most {max_waiting} markers may wait for their samples"
     }
   }
 }
@@ -30,8 +60,64 @@ pub fn Session.check_block(self, first: SampleNumber, rows: [Row]) fails Refusal
   if first + rows.size - 1 > max_sample_number { fail Refusal.out_of_numbers }
 }
 
+// Take every answer that's due before you add a sample, which may push an old one out.
 pub fn Session.add_sample(edit self, number: SampleNumber, take row: Row) {
   require number >= @recording.next and row.size == @plan.channels.size
+  require not @has_answer()
+  claim @waiting == old @waiting
+
+  // Unless the recorder skipped some, no sample that a waiting marker needs is dropped.
+  claim if number == old @recording.next {
+    every marker in @waiting { marker.sample - @plan.before >= @recording.oldest() }
+  }
 
   @recording.add(number, row)
+}
+
+// A marker that's in time gets its answer from `next_answer`.
+pub fn Session.add_marker(edit self, sample: SampleNumber, name: Str) -> Arrival fails Refusal {
+  claim if fails { identical(self, old self) }
+  claim if succeeds {
+    (result is :too_late) == (sample - @plan.before < @recording.next - @plan.retain)
+  }
+
+  condition =
+    @plan.conditions.find_where(each => each.name == name) else fail Refusal.unknown_condition(name)
+  marker = Marker { sample, condition }
+  is_late = sample - @plan.before < @recording.oldest()
+  if @seen.has(marker) { fail Refusal.repeated_marker(sample, name) }
+  if @seen.size >= max_markers { fail Refusal.too_many_markers }
+  if not is_late and not @is_due(marker) and @waiting.size >= max_waiting {
+    fail Refusal.too_many_waiting
+  }
+
+  @seen.add(marker)
+  if is_late { return :too_late }
+
+  place = @waiting.find_where(each => each.sample > sample) else @waiting.size
+  @waiting.insert(place, marker)
+  :in_time
+}
+
+// No more samples will come, so every waiting marker is now due.
+pub fn Session.end(edit self) { @has_ended = true }
+
+fn Session.is_due(self, marker: Marker) -> Bool {
+  @has_ended or marker.sample + @plan.after <= @recording.next
+}
+
+pub fn Session.has_answer(self) -> Bool { @waiting.first() is some(marker) and @is_due(marker) }
+
+// Answers the earliest marker that's due, if there is one.
+pub fn Session.next_answer(edit self) -> Answer? {
+  // Each answer takes just its own marker off the list, and none that's due is left behind.
+  claim if result is some(answer) { old @waiting == [answer.marker] + @waiting }
+  claim if result is none { identical(self, old self) }
+  claim (result is none) == every marker in old @waiting { not @is_due(marker) }
+
+  if not @has_answer() { return none }
+  marker = @waiting.remove(0)
+  window = @recording.window(marker.sample - @plan.before, @plan.trial_size())
+    else return Answer { marker, outcome: :incomplete }
+  Answer { marker, outcome: :accepted(window) }
 }

@@ -1,8 +1,9 @@
 // Handles one connection: it reads each request, and sends the replies.
 import net
+import tasks
 import server/listener { Connection }
 import ./plan { Plan }
-import ./protocol { Ready, Reply, Request, Samples, max_line_size }
+import ./protocol { Marker, Ready, Reply, Request, Samples, max_line_size }
 import ./session { Session }
 
 // A volunteer may rest between blocks of tones, and closing the connection would lose the averages.
@@ -30,10 +31,15 @@ pub fn handle_connection(edit connection: Connection) {
     match read_request(edit connection) else continue {
       :setup(_) => send(edit connection, protocol.error("the session is already set up"))
       :samples(samples) => add_samples(edit connection, edit session, samples)
+      :marker(marker) => add_marker(edit connection, edit session, marker)
       :status => send(edit connection, :status(protocol.status(session)))
-      :end => return
+      :end => break
     }
   }
+
+  session.end()
+  send_answers(edit connection, edit session)
+  send(edit connection, :summary(protocol.status(session)))
 }
 
 fn add_samples(edit connection: Connection, edit session: Session, samples: Samples) {
@@ -42,7 +48,30 @@ fn add_samples(edit connection: Connection, edit session: Session, samples: Samp
     return send(edit connection, protocol.error("{refusal}"))
   }
 
-  for at, row in take rows { session.add_sample(samples.first + at, row) }
+  // A block may be longer than what's retained, so each trial is cut as soon as it's complete.
+  for at, row in take rows {
+    session.add_sample(samples.first + at, row)
+    send_answers(edit connection, edit session)
+  }
+}
+
+fn add_marker(edit connection: Connection, edit session: Session, marker: Marker) {
+  arrival = session.add_marker(marker.sample, marker.condition) catch refusal {
+    return send(edit connection, protocol.error("{refusal}"))
+  }
+
+  match arrival {
+    :in_time => send_answers(edit connection, edit session)
+    :too_late => send(edit connection, :missed(marker))
+  }
+}
+
+// Cuts and sends one trial at a time, since thousands of large ones may be due at once.
+fn send_answers(edit connection: Connection, edit session: Session) {
+  while session.next_answer() is some(answer) {
+    send(edit connection, protocol.answer(session.plan, answer))
+    if not tasks.yield_now() { fail listener.EndReason.aborted }
+  }
 }
 
 // Returns none if the next line isn't a request, after telling the client why.
