@@ -24,7 +24,7 @@ fn last_words(line: Str) -> Text {
 fn error(message: Str) -> Text { `{"type":"error","message":` + json.quote(message) + "}" }
 
 const setup = `{"type":"setup","channels":["Cz","M1"],"before":2,"after":2,"retain":6,`
-  + `"conditions":{"standard":2,"deviant":1}}`
+  + `"reference":["M1"],"conditions":{"standard":2,"deviant":1}}`
 
 const ready = `{"type":"ready","trial_size":4}`
 
@@ -119,7 +119,7 @@ test "a trial is sent as soon as its marker and its last sample are both there" 
     expect stream(0, 4) == []
     expect stream(4, 5) == [
       `{"type":"trial","sample":3,"condition":"standard",`
-        + `"values":[[1.000,4.000,9.000,16.000],[1.000,2.000,3.000,4.000]]}`,
+        + `"values":[[-1.000,1.000,5.000,11.000],[0.000,0.000,0.000,0.000]]}`,
     ]
     expect gist(send(marker(2))) == ["trial 2"]
   })

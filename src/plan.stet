@@ -18,6 +18,7 @@ pub type TrialCount = Int where 1 <= it <= max_markers
 // The first message of a session, as the recorder sent it.
 pub data Setup is Json {
   channels: List<Name>,
+  reference: List<Name>,
   before: SampleCount,
   after: SampleCount,
   retain: SampleCount,
@@ -29,11 +30,15 @@ pub data Condition { name: Name, wanted: TrialCount }
 // A setup that has been checked.
 pub data Plan {
   channels: List<Name>,
-  before: SampleCount,  // the samples of a trial that come before its marker
-  after: SampleCount,   // the marker's own sample, and those that follow it
-  retain: SampleCount,  // how many of the latest samples are kept for late markers
+  reference: List<Size>,  // the positions of the channels whose mean is subtracted
+  before: SampleCount,    // the samples of a trial that come before its marker
+  after: SampleCount,     // the marker's own sample, and those that follow it
+  retain: SampleCount,    // how many of the latest samples are kept for late markers
   conditions: List<Condition>,
-} where 1 <= channels.size <= max_channels and before + after <= retain
+}
+  where 1 <= channels.size <= max_channels
+    and before + after <= retain
+    and every channel in reference { channel < channels.size }
 
 pub data BadSetup { problem: Text }
 
@@ -55,7 +60,15 @@ pub fn Plan.new(setup: Setup) -> Plan fails BadSetup {
   check_quota("a trial", trial_values, max_trial_values)
   check_quota("the retained samples", channels.size * retain, max_retained_values)
   check_quota("the averages", conditions.size * trial_values, max_average_values)
-  Plan { channels, before, after, retain, conditions }
+
+  reference = positions(channels, setup.reference, "reference")
+  Plan { channels, reference, before, after, retain, conditions }
+}
+
+// Finds the channels that a field of the setup names.
+fn positions(channels: [Name], names: [Name], field: Str) -> List<Size> fails BadSetup {
+  if Set.of(names).size < names.size { refuse("{field} names a channel twice") }
+  names.map(name => channels.find(name) else refuse("{field} names {name}, which isn't a channel"))
 }
 
 fn refuse(problem: Str) -> never fails BadSetup { fail BadSetup { problem } }

@@ -3,6 +3,7 @@ fn names(count: Size) -> List<Name> { List.filled_by(count, i => "n{i}") }
 fn setup(channels: Size, after: SampleCount, retain: SampleCount, conditions: Size = 1) -> Setup {
   Setup {
     channels: names(channels),
+    reference: [],
     before: 1,
     after,
     retain,
@@ -21,6 +22,14 @@ test "a setup needs channels with different names, and a condition" {
   expect problem(setup(1, 1, 2, conditions: 0)) == "there must be 1 to 256 conditions"
   expect problem(Setup { ..setup(2, 1, 2), channels: ["Cz", "Cz"] })
     == "two channels have the same name"
+}
+
+test "the reference is made of different channels" {
+  expect Plan(Setup { ..setup(3, 1, 2), reference: ["n2", "n0"] }).reference == [2, 0]
+  expect problem(Setup { ..setup(3, 1, 2), reference: ["M1"] })
+    == "reference names M1, which isn't a channel"
+  expect problem(Setup { ..setup(3, 1, 2), reference: ["n1", "n1"] })
+    == "reference names a channel twice"
 }
 
 test "the retained samples must hold a whole trial" {

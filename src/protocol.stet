@@ -3,6 +3,7 @@ import json { Json }
 import ./plan { Name, Plan, Setup }
 import ./recording { Row, SampleNumber }
 import ./session { Answer, Session }
+import ./trial { Wave }
 import ./volts { Microvolts, SentReading }
 
 pub const max_line_size = 1 << 20
@@ -50,7 +51,7 @@ pub fn answer(plan: Plan, answer: Answer) -> Reply {
   }
 }
 
-fn in_microvolts(waves: [List<volts.Reading>]) -> List<List<Microvolts>> {
+fn in_microvolts(waves: [Wave]) -> List<List<Microvolts>> {
   waves.map(wave => wave.map(value => volts.to_microvolts(value)))
 }
 

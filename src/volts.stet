@@ -12,6 +12,20 @@ pub fn to_nanovolts(microvolts: SentReading) -> Reading {
 
 pub fn to_microvolts(nanovolts: Int) -> Microvolts { Microvolts.units(nanovolts) }
 
+// The whole number that's nearest to total / count. A half goes up.
+pub spec fn nearest(total: Int, count: Int) -> Int { (2 * total + count).floor_div(2 * count) }
+
+// Halves always go the same way, so an amplifier's offset can't change a trial.
+pub fn mean(total: Int, count: Int) -> Int {
+  require count >= 1
+  claim result == nearest(total, count)
+  claim 2 * (result * count - total).abs() <= count
+
+  (total + count / 2).floor_div(count)
+}
+
+expect [mean(4, 3), mean(5, 3), mean(-4, 3), mean(-5, 3)] == [1, 2, -1, -2]
+expect mean(3, 2) == 2 and mean(-3, 2) == -1
 expect to_microvolts(-12_500) == -12.5
 expect to_nanovolts(-12.5) == -12_500
 expect to_nanovolts(0.0004) == 0 and to_nanovolts(0.0006) == 1
