@@ -146,8 +146,9 @@ test "a window that the start, a gap or the end cuts short is rejected" with sce
   with_server(() => {
     expect send(setup) == [ready]
     for sample in [1, 5, 21, 22, 23] { expect send(marker(sample)) == [] }
-    expect stream(0, 6)
-      == [`{"type":"rejected","sample":1,"condition":"standard","reason":"incomplete"}`]
+    expect stream(0, 6) == [
+      `{"type":"rejected","sample":1,"condition":"standard","reason":"incomplete","channels":[]}`,
+    ]
     expect gist(stream(20, 24)) == ["rejected 5 incomplete", "rejected 21 incomplete", "trial 22"]
     expect gist(send(`{"type":"end"}`)) == ["rejected 23 incomplete", "summary"]
   })
@@ -161,6 +162,26 @@ test "a marker with an unknown condition, or one that's sent again, is refused" 
     expect gist(send(marker(2))) == ["trial 2"]
     expect send(marker(2)) == [error("the standard marker at 2 was already sent")]
     expect gist(send(marker(2, "deviant"))) == ["trial 2"]
+  })
+}
+
+test "a rejection gives its reason and its channels" with scenarios {
+  with_server(() => {
+    expect send(setup) == [ready]
+    for sample in [2, 6, 10] { expect send(marker(sample)) == [] }
+    expect send(samples(0, "[[3,0],[3,1],[3,0],[3.4,1]]"))
+      == [`{"type":"rejected","sample":2,"condition":"standard","reason":"flat","channels":["Cz"]}`]
+    expect gist(send(samples(4, "[[0,0],[1,1],[51,0],[52,1]]"))) == ["rejected 6 jump"]
+    expect gist(send(samples(8, "[[0,0],[51,1],[100,0],[151,1]]"))) == ["trial 10"]
+  })
+}
+
+test "the setup's limits replace the usual ones" with scenarios {
+  with_server(() => {
+    expect send(setup.replace(`"retain"`, `"flat":null,"blink":20.5,"retain"`)) == [ready]
+    for sample in [2, 6] { expect send(marker(sample)) == [] }
+    expect gist(send(samples(0, "[[0,0],[0,0],[10,0],[20.5,0],[0,0],[0,0],[10,0],[20.501,0]]")))
+      == ["trial 2", "rejected 6 blink"]
   })
 }
 

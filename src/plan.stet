@@ -1,5 +1,7 @@
 // What a recorder and the server agree on at the start of a session.
 import json { Json }
+import ./artifacts { Criteria }
+import ./volts { SentReading }
 
 // These quotas bound a session's memory. A value is one channel's voltage at one sample.
 pub const max_channels = 1024
@@ -14,6 +16,7 @@ pub const max_markers = 1_000_000
 pub type Name = Text where 1 <= it.size <= 64
 pub type SampleCount = Int where 1 <= it <= max_retained_samples
 pub type TrialCount = Int where 1 <= it <= max_markers
+pub type SentLimit = SentReading where it >= 0.0
 
 // The first message of a session, as the recorder sent it.
 pub data Setup is Json {
@@ -23,6 +26,11 @@ pub data Setup is Json {
   after: SampleCount,
   retain: SampleCount,
   conditions: Map<Name, TrialCount>,
+  flat: SentLimit? = 0.5,
+  jump: SentLimit? = 50.0,
+  blink: SentLimit? = 150.0,
+  unchecked: List<Name> = [],
+  blink_channels: List<Name>? = none,  // none stands for every channel that's checked
 }
 
 pub data Condition { name: Name, wanted: TrialCount }
@@ -35,10 +43,12 @@ pub data Plan {
   after: SampleCount,     // the marker's own sample, and those that follow it
   retain: SampleCount,    // how many of the latest samples are kept for late markers
   conditions: List<Condition>,
+  criteria: Criteria,
 }
   where 1 <= channels.size <= max_channels
     and before + after <= retain
     and every channel in reference { channel < channels.size }
+    and criteria.fits(channels.size)
 
 pub data BadSetup { problem: Text }
 
@@ -62,8 +72,22 @@ pub fn Plan.new(setup: Setup) -> Plan fails BadSetup {
   check_quota("the averages", conditions.size * trial_values, max_average_values)
 
   reference = positions(channels, setup.reference, "reference")
-  Plan { channels, reference, before, after, retain, conditions }
+  Plan { channels, reference, before, after, retain, conditions, criteria: setup.criteria() }
 }
+
+fn Setup.criteria(self) -> Criteria fails BadSetup {
+  unchecked = positions(@channels, @unchecked, "unchecked")
+  checked = List.filled_by(@channels.size, at => Size(at)).filter(at => not unchecked.has(at))
+  blink_channels = match @blink_channels {
+    some(names) => positions(@channels, names, "blink_channels").sorted()
+    none => checked
+  }
+
+  if blink_channels.any(at => unchecked.has(at)) { refuse("a blink channel can't be unchecked") }
+  Criteria { flat: limit(@flat), jump: limit(@jump), blink: limit(@blink), checked, blink_channels }
+}
+
+fn limit(microvolts: SentLimit?) -> Size? { Size(volts.to_nanovolts(try microvolts)) }
 
 // Finds the channels that a field of the setup names.
 fn positions(channels: [Name], names: [Name], field: Str) -> List<Size> fails BadSetup {

@@ -32,6 +32,23 @@ test "the reference is made of different channels" {
     == "reference names a channel twice"
 }
 
+test "every channel is checked for everything, unless the setup says otherwise" {
+  plain = setup(3, 1, 2)
+  expect Plan(plain).criteria == Criteria {
+    flat: 500,
+    jump: 50_000,
+    blink: 150_000,
+    checked: [0, 1, 2],
+    blink_channels: [0, 1, 2],
+  }
+
+  expect Plan(Setup { ..plain, unchecked: ["n1"] }).criteria.blink_channels == [0, 2]
+  expect Plan(Setup { ..plain, unchecked: ["n1"], blink_channels: ["n2"], jump: none }).criteria
+    == Criteria { flat: 500, jump: none, blink: 150_000, checked: [0, 2], blink_channels: [2] }
+  expect problem(Setup { ..plain, unchecked: ["n1"], blink_channels: ["n1"] })
+    == "a blink channel can't be unchecked"
+}
+
 test "the retained samples must hold a whole trial" {
   expect problem(setup(1, 4, 5)) == ""
   expect problem(setup(1, 4, 4)) == "retain must be at least before + after"

@@ -27,7 +27,7 @@ pub Reply is Json { tag = :member("type") }
 
 pub data Ready { trial_size: Size }
 pub data Trial { sample: SampleNumber, condition: Name, values: List<List<Microvolts>> }
-pub data Rejected { sample: SampleNumber, condition: Name, reason: Text }
+pub data Rejected { sample: SampleNumber, condition: Name, reason: Text, channels: List<Name> }
 pub data Status { next_sample: Size, waiting: Size }
 pub data Problem { message: Text }
 
@@ -47,7 +47,11 @@ pub fn answer(plan: Plan, answer: Answer) -> Reply {
   condition = plan.conditions[answer.marker.condition].name
   match answer.outcome {
     :accepted(trial) => :trial(Trial { sample, condition, values: in_microvolts(trial) })
-    :incomplete => :rejected(Rejected { sample, condition, reason: "incomplete" })
+    :spoiled(finding) => {
+      channels = finding.channels.map(channel => plan.channels[channel])
+      :rejected(Rejected { sample, condition, reason: finding.artifact.name, channels })
+    }
+    :incomplete => :rejected(Rejected { sample, condition, reason: "incomplete", channels: [] })
   }
 }
 

@@ -1,7 +1,7 @@
 // One recording session, and its rules. Nothing here waits or does any input or output.
+import ./outcome { Outcome, judge }
 import ./plan { Plan, max_markers }
 import ./recording { Recording, Row, SampleNumber, max_sample_number }
-import ./trial { Trial, has_shape, is_trial_of }
 
 pub const max_waiting = 10_000
 
@@ -22,7 +22,6 @@ pub type Session {
   }
 
 pub type Arrival = in_time | too_late
-pub type Outcome = accepted(Trial) | incomplete
 pub data Answer { marker: Marker, outcome: Outcome }
 
 // A message that's refused changes nothing.
@@ -115,18 +114,11 @@ pub fn Session.next_answer(edit self) -> Answer? {
   claim if result is some(answer) { old @waiting == [answer.marker] + @waiting }
   claim if result is none { identical(self, old self) }
   claim (result is none) == every marker in old @waiting { not @is_due(marker) }
-
-  // An accepted trial has the agreed size, and is made from the samples around its marker.
-  claim if result is some(Answer { marker, outcome: :accepted(waves) }) {
-    has_shape(waves, @plan.channels.size, @plan.before + @plan.after)
-      and @recording.window(marker.sample - @plan.before, @plan.before + @plan.after)
-        is some(window)
-      and is_trial_of(waves, window, @plan.reference, @plan.before)
+  claim if result is some(answer) {
+    answer.outcome == judge(@plan, @recording, answer.marker.sample)
   }
 
   if not @has_answer() { return none }
   marker = @waiting.remove(0)
-  window = @recording.window(marker.sample - @plan.before, @plan.trial_size())
-    else return Answer { marker, outcome: :incomplete }
-  Answer { marker, outcome: :accepted(trial.of(window, @plan.reference, @plan.before)) }
+  Answer { marker, outcome: judge(@plan, @recording, marker.sample) }
 }

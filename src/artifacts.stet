@@ -1,0 +1,116 @@
+// Finds what spoils a trial: flat channels, jumps and blinks.
+import ./recording { Window }
+import ./trial { Trial, Wave }
+import ./volts { Reading }
+
+// The limits are in nanovolts, and none turns a check off. Channels are given by position.
+pub data Criteria {
+  flat: Size?,
+  jump: Size?,
+  blink: Size?,
+  checked: List<Size>,         // where to look for flatness and jumps
+  blink_channels: List<Size>,  // where to look for blinks
+}
+
+// They're looked for in this order, since a dead or popping electrode can also look like a blink.
+pub type Artifact = flat | jump | blink
+
+pub data Finding { artifact: Artifact, channels: List<Size> }
+
+pub fn Criteria.fits(self, channels: Size) -> Bool {
+  @checked.all(channel => channel < channels) and @blink_channels.all(channel => channel < channels)
+}
+
+spec fn is_flat(readings: [Reading], limit: Size?) -> Bool {
+  limit is some(least) and every high in readings {
+    every low in readings { high - low < least }
+  }
+}
+
+spec fn has_jump(wave: [Int], limit: Size?) -> Bool {
+  limit is some(most) and any at in 1..wave.size { (wave[at] - wave[at - 1]).abs() > most }
+}
+
+spec fn has_blink(wave: [Int], limit: Size?) -> Bool {
+  limit is some(most) and any high in wave {
+    any low in wave { high - low > most }
+  }
+}
+
+// Flatness is judged on the readings. Once the reference is subtracted, a dead electrode carries
+// the reference's signal, and a lone reference channel is all zeros.
+pub spec fn Criteria.shows(
+  self,
+  artifact: Artifact,
+  channel: Int,
+  window: [List<Reading>],
+  waves: [Wave],
+) -> Bool {
+  0 <= channel < min(window.size, waves.size) and match artifact {
+    :flat => @checked.has(channel) and is_flat(window[channel], @flat)
+    :jump => @checked.has(channel) and has_jump(waves[channel], @jump)
+    :blink => @blink_channels.has(channel) and has_blink(waves[channel], @blink)
+  }
+}
+
+pub spec fn Criteria.is_clean(self, window: [List<Reading>], waves: [Wave]) -> Bool {
+  every channel in 0..window.size {
+    not @shows(:flat, channel, window, waves)
+      and not @shows(:jump, channel, window, waves)
+      and not @shows(:blink, channel, window, waves)
+  }
+}
+
+// Returns the first kind of artifact that the trial has, with every channel that shows it.
+pub fn Criteria.inspect(self, window: Window, waves: Trial) -> Finding? {
+  require @fits(window.size) and waves.size == window.size
+  proved require every readings in window { readings.size >= 1 }
+  proved require every wave in waves { wave.size >= 1 }
+  claim (result is none) == @is_clean(window, waves)
+  claim if result is some(found) {
+    every channel in 0..window.size {
+      found.channels.has(channel) == @shows(found.artifact, channel, window, waves)
+    }
+  }
+
+  if @flat is some(limit) {
+    channels = @checked.filter(channel => swing(window[channel]) < limit)
+    if not channels.is_empty() { return Finding { artifact: :flat, channels } }
+  }
+
+  if @jump is some(limit) {
+    channels = @checked.filter(channel => steps_over(waves[channel], limit))
+    if not channels.is_empty() { return Finding { artifact: :jump, channels } }
+  }
+
+  if @blink is some(limit) {
+    channels = @blink_channels.filter(channel => swing(waves[channel]) > limit)
+    if not channels.is_empty() { return Finding { artifact: :blink, channels } }
+  }
+
+  none
+}
+
+// The distance from the lowest value to the highest.
+fn swing(wave: [Int]) -> Int {
+  require wave.size >= 1
+  claim every high in wave {
+    every low in wave { high - low <= result }
+  }
+
+  claim any high in wave {
+    any low in wave { high - low == result }
+  }
+
+  (wave.max() else never) - (wave.min() else never)
+}
+
+fn steps_over(wave: [Int], limit: Size) -> Bool {
+  claim result == has_jump(wave, limit)
+
+  for at in 1..wave.size {
+    if (wave[at] - wave[at - 1]).abs() > limit { return true }
+  }
+
+  false
+}
