@@ -1,5 +1,6 @@
 // These tests run the real main on a simulated network and clock.
 import json
+import tasks
 import server/scenarios { checkpoint, send_sigterm, wait, write_bytes }
 
 fn with_server(scenario: fn()) {
@@ -97,9 +98,9 @@ fn marker(sample: Int, condition: Str = "standard") -> Text {
   `{"type":"marker","sample":` + "{sample},\"condition\":\"{condition}\"}"
 }
 
-// Each reply's type and, where it has them, its sample and its reason.
+// Each reply's type and, where it has them, its sample and its reason. Averages are left out.
 fn gist(replies: [Text]) -> List<Text> {
-  replies.map(line => {
+  replies.filter(line => not line.starts_with(`{"type":"average"`)).map(line => {
     reply = json.parse(line) catch _ { panic("a reply isn't JSON") }
     parts = ["type", "sample", "reason"].map(name => reply.at(name))
     parts.filter_map(part => part.as_text() else part.as_int().map(n => "{n}")).join(" ")
@@ -119,6 +120,8 @@ test "a trial is sent as soon as its marker and its last sample are both there" 
     expect stream(0, 4) == []
     expect stream(4, 5) == [
       `{"type":"trial","sample":3,"condition":"standard",`
+        + `"values":[[-1.000,1.000,5.000,11.000],[0.000,0.000,0.000,0.000]]}`,
+      `{"type":"average","condition":"standard","trials":1,`
         + `"values":[[-1.000,1.000,5.000,11.000],[0.000,0.000,0.000,0.000]]}`,
     ]
     expect gist(send(marker(2))) == ["trial 2"]
@@ -182,6 +185,47 @@ test "the setup's limits replace the usual ones" with scenarios {
     for sample in [2, 6] { expect send(marker(sample)) == [] }
     expect gist(send(samples(0, "[[0,0],[0,0],[10,0],[20.5,0],[0,0],[0,0],[10,0],[20.501,0]]")))
       == ["trial 2", "rejected 6 blink"]
+  })
+}
+
+// Sends a marker and its window, in which Cz rises to `peak` above M1 at the marker.
+fn tone(sample: Int, condition: Str, peak: Int, on: Str = "recorder") -> List<Text> {
+  rows = "[[0,0],[1,1],[{peak},0],[1,1]]"
+  send(marker(sample, condition) + "\n" + samples(sample - 2, rows), on)
+}
+
+fn average(condition: Str, trials: Int, peak: Str) -> Text {
+  `{"type":"average","condition":`
+    + "\"{condition}\",\"trials\":{trials},"
+    + `"values":[[0.000,0.000,`
+    + peak
+    + `,0.000],[0.000,0.000,0.000,0.000]]}`
+}
+
+test "an average has only its own condition's accepted trials" with scenarios {
+  with_server(() => {
+    expect send(setup) == [ready]
+    expect tone(2, "standard", 10)[1] == average("standard", 1, "10.000")
+    expect tone(6, "deviant", -40)[1] == average("deviant", 1, "-40.000")
+    expect tone(10, "standard", 900) == [
+      `{"type":"rejected","sample":10,"condition":"standard","reason":"jump","channels":["Cz"]}`,
+    ]
+    expect send(marker(3)) == [`{"type":"missed","sample":3,"condition":"standard"}`]
+    expect tone(14, "standard", 5)[1] == average("standard", 2, "7.500")
+    expect tone(18, "standard", 5)[1] == average("standard", 3, "6.667")
+  })
+}
+
+test "recorders that stream at the same time each get their own averages" with scenarios {
+  with_server(() => {
+    replies = simulate(only: [], () => tasks.map_index(3, i => {
+      name = "recorder-{i}"
+      expect send(setup, name) == [ready]
+      _ = tone(2, "standard", 10 * i, name)
+      tone(6, "standard", 2, name)[1]
+    }))
+
+    expect replies == ["1.000", "6.000", "11.000"].map(peak => average("standard", 2, peak))
   })
 }
 

@@ -17,6 +17,7 @@ pub data Marker { sample: SampleNumber, condition: Name }
 pub type Reply =
   | ready(Ready)
   | trial(Trial)
+  | average(Average)
   | rejected(Rejected)
   | missed(Marker)
   | status(Status)
@@ -27,6 +28,7 @@ pub Reply is Json { tag = :member("type") }
 
 pub data Ready { trial_size: Size }
 pub data Trial { sample: SampleNumber, condition: Name, values: List<List<Microvolts>> }
+pub data Average { condition: Name, trials: Size, values: List<List<Microvolts>> }
 pub data Rejected { sample: SampleNumber, condition: Name, reason: Text, channels: List<Name> }
 pub data Status { next_sample: Size, waiting: Size }
 pub data Problem { message: Text }
@@ -53,6 +55,15 @@ pub fn answer(plan: Plan, answer: Answer) -> Reply {
     }
     :incomplete => :rejected(Rejected { sample, condition, reason: "incomplete", channels: [] })
   }
+}
+
+pub fn average(session: Session, condition: Size) -> Reply {
+  running = session.averages[condition]
+  :average(Average {
+    condition: session.plan.conditions[condition].name,
+    trials: running.count,
+    values: in_microvolts(running.waves()),
+  })
 }
 
 fn in_microvolts(waves: [Wave]) -> List<List<Microvolts>> {

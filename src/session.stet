@@ -1,4 +1,5 @@
 // One recording session, and its rules. Nothing here waits or does any input or output.
+import ./average { Average }
 import ./outcome { Outcome, judge }
 import ./plan { Plan, max_markers }
 import ./recording { Recording, Row, SampleNumber, max_sample_number }
@@ -11,11 +12,15 @@ pub data Marker { sample: SampleNumber, condition: Size }
 pub type Session {
   pub readonly plan: Plan,
   pub readonly recording: Recording,
+  pub readonly averages: List<Average>,  // one for each condition
   pub readonly waiting: List<Marker> = [],  // markers that have no answer yet, earliest first
   seen: Set<Marker> = Set(),  // so that a marker that's sent again isn't counted twice
   has_ended: Bool = false,
 }
   claim @recording.channels == @plan.channels.size and @recording.retain() == @plan.retain
+  claim @averages.size == @plan.conditions.size and every average in @averages {
+    average.channels == @plan.channels.size and average.size == @plan.before + @plan.after
+  }
   claim every marker in @waiting { marker.condition < @plan.conditions.size }
   claim every later in 0..@waiting.size {
     every earlier in 0..later { @waiting[earlier].sample <= @waiting[later].sample }
@@ -49,7 +54,11 @@ pub Refusal is Shown {
 }
 
 pub fn Session.new(take plan: Plan) -> Session {
-  Session { recording: Recording(plan.channels.size, plan.retain), plan }
+  claim every average in result.averages { average.count == 0 }
+
+  recording = Recording(plan.channels.size, plan.retain)
+  averages = List.filled(plan.conditions.size, Average(plan.channels.size, plan.trial_size()))
+  Session { plan, recording, averages }
 }
 
 // Checks a whole block of samples before any of it is added.
@@ -64,7 +73,7 @@ pub fn Session.check_block(self, first: SampleNumber, rows: [Row]) fails Refusal
 pub fn Session.add_sample(edit self, number: SampleNumber, take row: Row) {
   require number >= @recording.next and row.size == @plan.channels.size
   require not @has_answer()
-  claim @waiting == old @waiting
+  claim @waiting == old @waiting and identical(@averages, old @averages)
 
   // Unless the recorder skipped some, no sample that a waiting marker needs is dropped.
   claim if number == old @recording.next {
@@ -76,6 +85,7 @@ pub fn Session.add_sample(edit self, number: SampleNumber, take row: Row) {
 
 // A marker that's in time gets its answer from `next_answer`.
 pub fn Session.add_marker(edit self, sample: SampleNumber, name: Str) -> Arrival fails Refusal {
+  claim identical(@averages, old @averages)
   claim if fails { identical(self, old self) }
   claim if succeeds {
     (result is :too_late) == (sample - @plan.before < @recording.next - @plan.retain)
@@ -100,7 +110,11 @@ pub fn Session.add_marker(edit self, sample: SampleNumber, name: Str) -> Arrival
 }
 
 // No more samples will come, so every waiting marker is now due.
-pub fn Session.end(edit self) { @has_ended = true }
+pub fn Session.end(edit self) {
+  claim identical(self, Session { ..old self, has_ended: true })
+
+  @has_ended = true
+}
 
 fn Session.is_due(self, marker: Marker) -> Bool {
   @has_ended or marker.sample + @plan.after <= @recording.next
@@ -118,7 +132,19 @@ pub fn Session.next_answer(edit self) -> Answer? {
     answer.outcome == judge(@plan, @recording, answer.marker.sample)
   }
 
+  // An accepted trial joins its own condition's average, and nothing else changes any average.
+  claim every condition, average in @averages {
+    if result is some(Answer { marker, outcome: :accepted(waves) })
+        and marker.condition == condition {
+      average.trials == (old @averages)[condition].trials + [waves]
+    } else {
+      identical(average, (old @averages)[condition])
+    }
+  }
+
   if not @has_answer() { return none }
   marker = @waiting.remove(0)
-  Answer { marker, outcome: judge(@plan, @recording, marker.sample) }
+  outcome = judge(@plan, @recording, marker.sample)
+  if outcome is :accepted(waves) { @averages[marker.condition].add(waves) }
+  Answer { marker, outcome }
 }

@@ -70,6 +70,10 @@ fn add_marker(edit connection: Connection, edit session: Session, marker: Marker
 fn send_answers(edit connection: Connection, edit session: Session) {
   while session.next_answer() is some(answer) {
     send(edit connection, protocol.answer(session.plan, answer))
+    if answer.outcome is :accepted(_) {
+      send(edit connection, protocol.average(session, answer.marker.condition))
+    }
+
     if not tasks.yield_now() { fail listener.EndReason.aborted }
   }
 }
