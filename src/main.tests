@@ -216,6 +216,41 @@ test "an average has only its own condition's accepted trials" with scenarios {
   })
 }
 
+test "enough is said once, when the last condition has its trials" with scenarios {
+  with_server(() => {
+    expect send(setup) == [ready]
+    expect gist(tone(2, "standard", 1)) == ["trial 2"]
+    expect gist(tone(6, "standard", 1)) == ["trial 6"]
+    expect gist(tone(10, "standard", 1)) == ["trial 10"]
+    expect gist(tone(14, "deviant", 900)) == ["rejected 14 jump"]
+    expect tone(18, "deviant", 1)[1..] == [average("deviant", 1, "1.000"), `{"type":"enough"}`]
+    expect gist(tone(22, "deviant", 1)) == ["trial 22"]
+  })
+}
+
+test "the status and the summary count each condition's markers" with scenarios {
+  with_server(() => {
+    expect send(setup) == [ready]
+    _ = tone(2, "standard", 1)
+    _ = tone(6, "deviant", 900)
+    _ = tone(10, "standard", 1)
+    for sample in [3, 50] { _ = send(marker(sample)) }
+    expect send(`{"type":"status"}`) == [
+      `{"type":"status","next_sample":12,"waiting":1,"enough":false,"conditions":{`
+        + `"standard":{"wanted":2,"accepted":2,"rejected":0,"missed":1},`
+        + `"deviant":{"wanted":1,"accepted":0,"rejected":1,"missed":0}}}`,
+    ]
+
+    expect gist(tone(14, "deviant", 1)) == ["trial 14", "enough"]
+    last = write_bytes("recorder", `{"type":"end"}` + "\n", 1s)
+    expect last.is_closed()
+    expect last.bytes().utf8_lossy().lines()[1]
+      == `{"type":"summary","next_sample":16,"waiting":0,"enough":true,"conditions":{`
+        + `"standard":{"wanted":2,"accepted":2,"rejected":1,"missed":1},`
+        + `"deviant":{"wanted":1,"accepted":1,"rejected":1,"missed":0}}}`
+  })
+}
+
 test "recorders that stream at the same time each get their own averages" with scenarios {
   with_server(() => {
     replies = simulate(only: [], () => tasks.map_index(3, i => {

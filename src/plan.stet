@@ -46,6 +46,7 @@ pub data Plan {
   criteria: Criteria,
 }
   where 1 <= channels.size <= max_channels
+    and conditions.size >= 1
     and before + after <= retain
     and every channel in reference { channel < channels.size }
     and criteria.fits(channels.size)

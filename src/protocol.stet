@@ -20,6 +20,7 @@ pub type Reply =
   | average(Average)
   | rejected(Rejected)
   | missed(Marker)
+  | enough
   | status(Status)
   | summary(Status)
   | error(Problem)
@@ -30,7 +31,8 @@ pub data Ready { trial_size: Size }
 pub data Trial { sample: SampleNumber, condition: Name, values: List<List<Microvolts>> }
 pub data Average { condition: Name, trials: Size, values: List<List<Microvolts>> }
 pub data Rejected { sample: SampleNumber, condition: Name, reason: Text, channels: List<Name> }
-pub data Status { next_sample: Size, waiting: Size }
+pub data Status { next_sample: Size, waiting: Size, enough: Bool, conditions: Map<Name, Counts> }
+pub data Counts { wanted: Size, accepted: Size, rejected: Size, missed: Size }
 pub data Problem { message: Text }
 
 // Unknown fields are refused, so that a misspelled setting can't go unnoticed.
@@ -71,7 +73,22 @@ fn in_microvolts(waves: [Wave]) -> List<List<Microvolts>> {
 }
 
 pub fn status(session: Session) -> Status {
-  Status { next_sample: session.recording.next, waiting: session.waiting.size }
+  var conditions = Map<Name, Counts>()
+  for at, condition in session.plan.conditions {
+    conditions[condition.name] = Counts {
+      wanted: condition.wanted,
+      accepted: session.averages[at].count,
+      rejected: session.losses[at].rejected,
+      missed: session.losses[at].missed,
+    }
+  }
+
+  Status {
+    next_sample: session.recording.next,
+    waiting: session.waiting.size,
+    enough: session.has_enough(),
+    conditions,
+  }
 }
 
 pub fn error(message: Str) -> Reply { :error(Problem { message }) }

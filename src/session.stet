@@ -9,10 +9,13 @@ pub const max_waiting = 10_000
 // `condition` is a position in the plan's conditions.
 pub data Marker { sample: SampleNumber, condition: Size }
 
+pub data Losses { rejected: Size = 0, missed: Size = 0 }
+
 pub type Session {
   pub readonly plan: Plan,
   pub readonly recording: Recording,
   pub readonly averages: List<Average>,  // one for each condition
+  pub readonly losses: List<Losses>,  // one for each condition
   pub readonly waiting: List<Marker> = [],  // markers that have no answer yet, earliest first
   seen: Set<Marker> = Set(),  // so that a marker that's sent again isn't counted twice
   has_ended: Bool = false,
@@ -21,13 +24,16 @@ pub type Session {
   claim @averages.size == @plan.conditions.size and every average in @averages {
     average.channels == @plan.channels.size and average.size == @plan.before + @plan.after
   }
+  claim @losses.size == @plan.conditions.size
   claim every marker in @waiting { marker.condition < @plan.conditions.size }
   claim every later in 0..@waiting.size {
     every earlier in 0..later { @waiting[earlier].sample <= @waiting[later].sample }
   }
 
 pub type Arrival = in_time | too_late
-pub data Answer { marker: Marker, outcome: Outcome }
+
+// `makes_enough` is true of the one trial that gives the last condition all that it wants.
+pub data Answer { marker: Marker, outcome: Outcome, makes_enough: Bool }
 
 // A message that's refused changes nothing.
 pub type Refusal =
@@ -55,10 +61,11 @@ pub Refusal is Shown {
 
 pub fn Session.new(take plan: Plan) -> Session {
   claim every average in result.averages { average.count == 0 }
+  claim not result.has_enough()
 
   recording = Recording(plan.channels.size, plan.retain)
   averages = List.filled(plan.conditions.size, Average(plan.channels.size, plan.trial_size()))
-  Session { plan, recording, averages }
+  Session { plan, recording, averages, losses: List.filled(plan.conditions.size, Losses {}) }
 }
 
 // Checks a whole block of samples before any of it is added.
@@ -102,7 +109,10 @@ pub fn Session.add_marker(edit self, sample: SampleNumber, name: Str) -> Arrival
   }
 
   @seen.add(marker)
-  if is_late { return :too_late }
+  if is_late {
+    @losses[condition].missed += 1
+    return :too_late
+  }
 
   place = @waiting.find_where(each => each.sample > sample) else @waiting.size
   @waiting.insert(place, marker)
@@ -122,6 +132,13 @@ fn Session.is_due(self, marker: Marker) -> Bool {
 
 pub fn Session.has_answer(self) -> Bool { @waiting.first() is some(marker) and @is_due(marker) }
 
+pub fn Session.has_enough(self) -> Bool {
+  claim result
+    == every at, condition in @plan.conditions { @averages[at].trials.size >= condition.wanted }
+
+  every at, condition in @plan.conditions { @averages[at].count >= condition.wanted }
+}
+
 // Answers the earliest marker that's due, if there is one.
 pub fn Session.next_answer(edit self) -> Answer? {
   // Each answer takes just its own marker off the list, and none that's due is left behind.
@@ -134,7 +151,7 @@ pub fn Session.next_answer(edit self) -> Answer? {
 
   // An accepted trial joins its own condition's average, and nothing else changes any average.
   claim every condition, average in @averages {
-    if result is some(Answer { marker, outcome: :accepted(waves) })
+    if result is some(Answer { marker, outcome: :accepted(waves), .. })
         and marker.condition == condition {
       average.trials == (old @averages)[condition].trials + [waves]
     } else {
@@ -142,9 +159,19 @@ pub fn Session.next_answer(edit self) -> Answer? {
     }
   }
 
+  // Enough is announced just when it's reached, and is never lost again.
+  claim (result is some(answer) and answer.makes_enough)
+    == (@has_enough() and not old @has_enough())
+  claim if old @has_enough() { @has_enough() }
+
   if not @has_answer() { return none }
+  had_enough = @has_enough()
   marker = @waiting.remove(0)
   outcome = judge(@plan, @recording, marker.sample)
-  if outcome is :accepted(waves) { @averages[marker.condition].add(waves) }
-  Answer { marker, outcome }
+  match outcome {
+    :accepted(waves) => @averages[marker.condition].add(waves)
+    :spoiled(_) | :incomplete => @losses[marker.condition].rejected += 1
+  }
+
+  Answer { marker, outcome, makes_enough: @has_enough() and not had_enough }
 }

@@ -74,6 +74,7 @@ fn send_answers(edit connection: Connection, edit session: Session) {
       send(edit connection, protocol.average(session, answer.marker.condition))
     }
 
+    if answer.makes_enough { send(edit connection, :enough) }
     if not tasks.yield_now() { fail listener.EndReason.aborted }
   }
 }
