@@ -54,6 +54,13 @@ pub data Plan {
 pub data BadSetup { problem: Text }
 
 pub fn Plan.new(setup: Setup) -> Plan fails BadSetup {
+  claim if succeeds {
+    result.channels == setup.channels
+      and result.before == setup.before
+      and result.after == setup.after
+      and result.retain == setup.retain
+  }
+
   Setup { channels, before, after, retain, .. } = setup
   conditions = setup.conditions.map((name, wanted) => Condition { name, wanted })
   if not (1 <= channels.size <= max_channels) {

@@ -60,6 +60,9 @@ pub Refusal is Shown {
 }
 
 pub fn Session.new(take plan: Plan) -> Session {
+  claim identical(result.plan, old plan)
+    and result.waiting.is_empty()
+    and result.recording.next == 0
   claim every average in result.averages { average.count == 0 }
   claim not result.has_enough()
 
@@ -80,11 +83,16 @@ pub fn Session.check_block(self, first: SampleNumber, rows: [Row]) fails Refusal
 pub fn Session.add_sample(edit self, number: SampleNumber, take row: Row) {
   require number >= @recording.next and row.size == @plan.channels.size
   require not @has_answer()
-  claim @waiting == old @waiting and identical(@averages, old @averages)
+  claim identical(self, Session { ..old self, recording: @recording })
+  claim @recording.next == number + 1 and @recording.get(number) == some(old row)
 
   // Unless the recorder skipped some, no sample that a waiting marker needs is dropped.
   claim if number == old @recording.next {
-    every marker in @waiting { marker.sample - @plan.before >= @recording.oldest() }
+    every marker in @waiting {
+      every needed in marker.sample - @plan.before..number {
+        @recording.get(needed) == (old @recording).get(needed)
+      }
+    }
   }
 
   @recording.add(number, row)
@@ -92,10 +100,28 @@ pub fn Session.add_sample(edit self, number: SampleNumber, take row: Row) {
 
 // A marker that's in time gets its answer from `next_answer`.
 pub fn Session.add_marker(edit self, sample: SampleNumber, name: Str) -> Arrival fails Refusal {
-  claim identical(@averages, old @averages)
+  claim identical(self, Session { ..old self, waiting: @waiting, seen: @seen, losses: @losses })
   claim if fails { identical(self, old self) }
   claim if succeeds {
     (result is :too_late) == (sample - @plan.before < @recording.next - @plan.retain)
+  }
+
+  claim match @plan.conditions.find_where(each => each.name == name) {
+    none => fails
+    some(condition) => {
+      marker = Marker { sample, condition }
+      is_new = not (old @seen).has(marker)
+      has_room = (old @seen).size < max_markers and (old @waiting).size < max_waiting
+
+      // A marker is taken once and only once, and joins those that wait unless it's missed.
+      (if is_new and has_room { succeeds })
+        and if succeeds {
+          is_new and @seen.has(marker) and @seen.has_all(old @seen) and match result {
+            :in_time => is_permutation(@waiting, old @waiting + [marker])
+            :too_late => @waiting == old @waiting
+          }
+        }
+    }
   }
 
   condition =
@@ -141,10 +167,24 @@ pub fn Session.has_enough(self) -> Bool {
 
 // Answers the earliest marker that's due, if there is one.
 pub fn Session.next_answer(edit self) -> Answer? {
-  // Each answer takes just its own marker off the list, and none that's due is left behind.
+  claim identical(self, Session {
+    ..old self,
+    waiting: @waiting,
+    averages: @averages,
+    losses: @losses,
+  })
+
+  // Each answer takes just its own marker off the list, and comes when the window has passed.
   claim if result is some(answer) { old @waiting == [answer.marker] + @waiting }
   claim if result is none { identical(self, old self) }
-  claim (result is none) == every marker in old @waiting { not @is_due(marker) }
+  claim (result is none) == every marker in old @waiting {
+    not @has_ended and marker.sample + @plan.after - 1 >= @recording.next
+  }
+
+  claim if result is some(answer) {
+    @has_ended or answer.marker.sample + @plan.after - 1 < @recording.next
+  }
+
   claim if result is some(answer) {
     answer.outcome == judge(@plan, @recording, answer.marker.sample)
   }
