@@ -9,10 +9,16 @@ import ./session { Session }
 // A volunteer may rest between blocks of tones, and closing the connection would lose the averages.
 const longest_pause = 1h
 
+// A session that fills every quota at once needs about 270 MB. The listener admits only as many
+// sessions as could all do so.
+const session_memory = 320 << 20
+
 pub const options: listener.Options = listener.Options {
   shutdown_timeout: 4s,
   read_timeout: 60s,
   files_per_connection: 0,
+  memory_per_connection: session_memory,
+  limits: tasks.Limits { cpu: :per_slice(10s), memory: 2 * session_memory },
 }
 
 pub fn handle_connection(edit connection: Connection) {

@@ -1,0 +1,146 @@
+#!/usr/bin/env python3
+"""Runs the built server on real sockets, with the largest sessions that its quotas allow."""
+import json
+import os
+import socket
+import subprocess
+import threading
+import time
+from concurrent.futures import ThreadPoolExecutor
+
+PORT = int(os.environ["PORT"])
+MAX_LINE = 1 << 20
+TOP = 10_000_000  # the largest reading, in microvolts
+NO_CHECKS = {"flat": None, "jump": None, "blink": None}
+
+
+def compact(value):
+    return json.dumps(value, separators=(",", ":"))
+
+
+def session(lines):
+    """Sends the lines and then an end, and yields each reply meanwhile."""
+    with socket.create_connection(("127.0.0.1", PORT), timeout=120) as connection:
+        def write():
+            with connection.makefile("w") as out:
+                for line in lines:
+                    out.write(line + "\n")
+                out.write('{"type":"end"}\n')
+
+        writer = threading.Thread(target=write, daemon=True)
+        writer.start()
+        for line in connection.makefile():
+            yield json.loads(line)
+        writer.join()
+
+
+def setup(channels, conditions, **fields):
+    return compact({
+        "type": "setup",
+        "channels": [f"E{i}" for i in range(channels)],
+        "conditions": {f"c{i}": 1 for i in range(conditions)},
+        **fields,
+    })
+
+
+def marker(sample, condition=0):
+    return compact({"type": "marker", "sample": sample, "condition": f"c{condition}"})
+
+
+def square_wave(channels, samples):
+    """Swings from rail to rail at each sample, with the first channel opposite the others."""
+    rows = [compact([-level] + [level] * (channels - 1)) for level in (-TOP, TOP)]
+    per_line = (MAX_LINE - 100) // (max(map(len, rows)) + 1)
+    for first in range(0, samples, per_line):
+        block = ",".join(rows[n % 2] for n in range(first, min(first + per_line, samples)))
+        yield f'{{"type":"samples","first":{first},"rows":[{block}]}}'
+
+
+def fill_every_quota(channels, size, retain):
+    """Fills the retained samples, and then sends a late marker for each of eight conditions."""
+    def lines():
+        yield setup(channels, 8, reference=["E0"], before=1, after=size - 1, retain=retain, **NO_CHECKS)
+        yield from square_wave(channels, retain + 2)
+        yield marker(2)  # Its window begins one sample too early.
+        for condition in range(8):
+            yield marker(3, condition)
+
+    expected = [[0] * size] + [[0, 4 * TOP] * (size // 2)] * (channels - 1)
+    kinds = []
+    for reply in session(lines()):
+        kinds.append(reply["type"])
+        if reply["type"] in ("trial", "average"):
+            assert reply["values"] == expected
+    assert kinds == ["ready", "missed"] + ["trial", "average"] * 8 + ["enough", "summary"], kinds
+
+
+def most_channels():
+    fill_every_quota(channels=1000, size=1000, retain=8000)
+
+
+def most_samples():
+    fill_every_quota(channels=8, size=125_000, retain=1_000_000)
+
+
+def most_markers():
+    def lines():
+        yield setup(1, 256, reference=[], before=1, after=1, retain=2)
+        yield '{"type":"samples","first":0,"rows":[[0]]}'
+        yield from (marker(2_000_000 - n) for n in range(10_001))
+        yield '{"type":"samples","first":1500000,"rows":[[0]]}'
+        yield from (marker(n, n % 256) for n in range(990_001))
+
+    errors = []
+    for reply in session(lines()):
+        if reply["type"] == "error":
+            errors.append(reply["message"])
+    assert errors == [
+        "at most 10000 markers may wait for their samples",
+        "a session may have at most 1000000 markers",
+    ], errors
+    counts = reply["conditions"].values()
+    assert sum(count["missed"] for count in counts) == 990_000
+    assert sum(count["rejected"] for count in counts) == 10_000
+
+
+def hostile_lines():
+    lines = [
+        setup(1, 1, reference=[], before=1, after=1, retain=2),
+        '{"type":"samples","first":0,"rows":[' + "[]," * 349_000 + "[]]}",
+        '{"type":"samples","first":0,"rows":' + "[" * 1_000_000,
+        '{"type":"samples","first":0,"rows":[[' + "9" * 1_000_000 + "]]}",
+        "x" * (20 * MAX_LINE),
+    ]
+    kinds = [reply["type"] for reply in session(lines)]
+    assert kinds == ["ready"] + ["error"] * 4 + ["summary"], kinds
+
+
+def many_recorders():
+    def record(peak):
+        lines = [setup(1, 1, reference=[], before=1, after=1, retain=2)]
+        for first in range(0, 400, 2):
+            lines.append(marker(first + 1))
+            lines.append(compact({"type": "samples", "first": first, "rows": [[0], [peak]]}))
+        last = [reply for reply in session(lines) if reply["type"] == "average"][-1]
+        assert (last["trials"], last["values"]) == (200, [[0, peak]]), last
+
+    with ThreadPoolExecutor(8) as pool:
+        list(pool.map(record, range(1, 41)))
+
+
+def main():
+    command = [os.environ["PROGRAM"], "--listen", f"127.0.0.1:{PORT}"]
+    with subprocess.Popen(command, stdout=subprocess.PIPE) as server:
+        try:
+            assert server.stdout.readline().startswith(b"listening on")
+            for check in (most_channels, most_samples, most_markers, hostile_lines, many_recorders):
+                began = time.monotonic()
+                check()
+                print(f"{check.__name__}: {time.monotonic() - began:.1f} s", flush=True)
+        finally:
+            server.terminate()
+    assert server.returncode == 0
+
+
+if __name__ == "__main__":
+    main()
