@@ -264,6 +264,27 @@ test "recorders that stream at the same time each get their own averages" with s
   })
 }
 
+test "a recorder that stops reading doesn't hold up another" with scenarios {
+  with_server(() => {
+    expect send(setup, on: "deaf") == [ready]
+    _ = write_bytes("deaf", (`{"type":"status"}` + "\n").repeat(2000), 0s)
+    wait(1s)
+    expect send(setup) == [ready]
+    expect tone(2, "standard", 10)[1] == average("standard", 1, "10.000")
+  })
+}
+
+test "a recorder that drops its connection in the middle of a line starts afresh" with scenarios {
+  with_server(() => {
+    expect send(setup) == [ready]
+    _ = tone(2, "standard", 10)
+    expect exchange(`{"type":"samples","first":4,"rows":[[1,`) == []
+    scenarios.close("recorder")
+    expect send(setup) == [ready]
+    expect tone(2, "standard", 4)[1] == average("standard", 1, "4.000")
+  })
+}
+
 test "a session may pause for up to an hour, and a stranger for a minute" with scenarios {
   with_server(() => {
     silent = error("the connection was silent for too long")
