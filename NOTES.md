@@ -17,3 +17,15 @@ The spec is a brief, so the owner should check these choices.
 5. A trial with a blink, a jump, a flat channel or a lost sample is never accepted, and a clean one is never rejected.
 6. Every marker gets exactly one answer, if the recorder ends its session.
 7. "Enough" is said once, as soon as every condition has the trials that it wants, and never before.
+
+## Other rules that a user would notice
+- Readings and limits are rounded to the nearest nanovolt as they come in. Each mean (the reference, the baseline and an average) is rounded to the nearest nanovolt too, with a half going up.
+- A marker that repeats an earlier one's sample and condition is refused, even if that one was missed or rejected. Two conditions may share a sample.
+- Samples can't go back or be sent again. A block with any fault is refused whole, so its samples count as lost unless it's corrected before the next block.
+- Sample numbers run from 0 to 999,999,999,999,999, and a stream may start at any of them. Skipped numbers count toward `retain`. A block with no rows does nothing.
+- A window that reaches back before the stream's first sample is incomplete, unless its marker is also late enough to be missed.
+- Markers that come due together are answered in the order of their samples, and then of their arrival.
+- An unknown field is refused, and so is a blank line. So is a setup that names a channel twice in one list, or has a blink channel that's unchecked.
+- An unchecked channel still counts in the reference, if `reference` names it.
+- A connection may be silent for a minute before its setup or in the middle of a line, and for an hour between messages. One that takes none of its replies for a minute is dropped.
+- If a connection closes without `end`, or the server shuts down, its waiting markers get no answer.

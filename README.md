@@ -1,6 +1,100 @@
 # Brain Wave Trial Cutter
 
-A TCP server that cuts streaming scalp recordings into trials around stimulus markers.
+A TCP server that cuts streaming scalp recordings into trials around stimulus markers. It subtracts a reference, levels each trial against the moments before its marker, rejects blinks, jumps and flat channels, and returns running averages.
 
     stet build
     tmp/main --listen 127.0.0.1:9000
+
+To see it work, run `examples/oddball.py 127.0.0.1 9000` in another terminal. It plays a recorder and a blinking volunteer, and draws the averages.
+
+There's no sign-in or encryption, so listen only on a network that you trust.
+
+## The protocol
+One connection is one session. Each message is a JSON object on a line of its own, and voltages are in microvolts. Here `>` is the recorder and `<` is the server:
+
+    > {"type":"setup","channels":["Cz","M1"],"reference":["M1"],"before":2,"after":2,"retain":6,"conditions":{"tone":1}}
+    < {"type":"ready","trial_size":4}
+    > {"type":"samples","first":0,"rows":[[10,1],[13,2],[20,1],[15,2]]}
+    > {"type":"marker","sample":2,"condition":"tone"}
+    < {"type":"trial","sample":2,"condition":"tone","values":[[-1.000,1.000,9.000,3.000],[0.000,0.000,0.000,0.000]]}
+    < {"type":"average","condition":"tone","trials":1,"values":[[-1.000,1.000,9.000,3.000],[0.000,0.000,0.000,0.000]]}
+    < {"type":"enough"}
+    > {"type":"marker","sample":5,"condition":"tone"}
+    > {"type":"samples","first":4,"rows":[[14,1],[90,2],[91,1],[92,2]]}
+    < {"type":"rejected","sample":5,"condition":"tone","reason":"jump","channels":["Cz"]}
+    > {"type":"marker","sample":3,"condition":"tone"}
+    < {"type":"missed","sample":3,"condition":"tone"}
+    > {"type":"end"}
+    < {"type":"summary","next_sample":8,"waiting":0,"enough":true,"conditions":{"tone":{"wanted":1,"accepted":1,"rejected":1,"missed":1}}}
+
+Keep reading while you send, since the server waits for a recorder that doesn't take its replies.
+
+### What the recorder sends
+**`setup`** comes first. Lengths are counted in samples, so the server needs no sampling rate.
+
+| Field | Meaning |
+|-|-|
+| `channels` | The channels' names, in the order of each row |
+| `reference` | The channels whose mean is subtracted from every channel. Name one, both mastoids, or every scalp channel for a common average. `[]` subtracts nothing |
+| `before`, `after` | A marker at sample n gets the samples from n − `before` to n + `after` − 1, so position `before` of a trial is the marker's own sample. Each channel's mean over the first `before` is subtracted from it. Both are at least 1 |
+| `retain` | How many of the latest samples are kept, at least `before` + `after`. A marker is in time if it's at most `retain` − `before` samples behind the next sample to come |
+| `conditions` | Each condition's name, and how many accepted trials are enough |
+| `flat` (0.5) | A channel is flat if its highest and lowest readings in the window differ by less than this, before the reference is subtracted |
+| `jump` (50) | A channel jumps if two neighboring samples of the trial differ by more than this |
+| `blink` (150) | A channel shows a blink if its highest and lowest values in the trial differ by more than this |
+| `unchecked` (`[]`) | Channels that never cause a rejection, such as an electrode that's known to be bad, or the amplifier's own reference, which reads zero. They're still cut and averaged |
+| `blink_channels` (all that are checked) | Where to look for blinks |
+
+The fields with a default in brackets may be left out. Setting `flat`, `jump` or `blink` to `null` turns that check off.
+
+**`samples`** has a row for each sample from number `first` on, with a reading for each channel. If the recorder loses samples, it skips their numbers.
+
+**`marker`** gives a stimulus's sample number and condition. Markers may come in any order, before or after their samples.
+
+**`status`** asks for the counts so far. **`end`** gets an answer for each marker that still waits, and the same counts as a `summary`, and closes the connection.
+
+### What the server sends
+| Type | When |
+|-|-|
+| `trial` | A trial is accepted. `values` has a list of samples for each channel |
+| `average` | After each `trial`, with its condition's new average |
+| `rejected` | `reason` is `incomplete` if a sample of the window never came. Otherwise it's the first of `flat`, `jump` and `blink` that applies, and `channels` has every channel that shows it |
+| `missed` | A marker came when its window began before the retained samples |
+| `enough` | Once, when every condition has the trials that it wants |
+| `error` | A message was refused, and changed nothing. `message` says why. The session goes on, unless this was its first line, or the server is full, is shutting down or has waited too long |
+
+### Limits
+| | At most |
+|-|-|
+| A line | 1 MiB |
+| A reading or a check's limit | 10 V |
+| Channels, conditions, and bytes in a name | 1,024, 256 and 64 |
+| `retain` | 1,000,000 |
+| Channels × trial size | 1,000,000 |
+| Channels × `retain`, and channels × trial size × conditions | 8,000,000 each |
+| Markers in a session, and those waiting for samples | 1,000,000 and 10,000 |
+
+The largest session needs about 270 MB, and the server admits only as many as could all be that large (37 with 24 GiB). It runs on one core, where a minute of 256 channels at 2,048 Hz, with a trial each second, took 3 s.
+
+## What's proved, and what's tested
+These are proved of a session's steps, for all inputs on which they return:
+- An accepted trial has exactly `before` + `after` samples on every channel. They're the ones that were added around its marker, less the reference, and leveled to within half a nanovolt.
+- A trial is accepted just when its window is all there and passes every check. A rejection for an artifact comes with just the channels that show it.
+- Only an accepted trial changes an average, and only its own condition's. An average is the mean of those trials, to the nearest nanovolt.
+- A marker that isn't refused is missed just when its window begins before the retained samples. Otherwise it waits, and is answered once, when its window has passed or the session has ended. The same marker is never taken twice.
+- Unless the recorder skips numbers, no sample that a waiting marker needs is dropped or changed, so overlapping trials each get their full window.
+- `enough` is marked on just the trial that gives every condition what it wants.
+
+That due answers are all taken before the next sample is added is checked on every call.
+
+The rest is only tested: reading and writing JSON, converting microvolts, finding channels by name, the order of the checks, the counts of rejected and missed markers, the quotas, and the loop that feeds the session and sends its answers. src/model.tests compares the whole server with a plain model on generated sessions, src/main.tests has examples and misbehaving clients, and test/ runs the built server at its largest sizes. It hasn't been tried with a real amplifier.
+
+## The code
+| In src/ | |
+|-|-|
+| main, talk, protocol | The listener, one connection's loop, and the messages |
+| plan | Checks a setup |
+| session | Keeps markers waiting, and decides when each is answered |
+| recording | The retained samples |
+| outcome, trial, artifacts | Judge one marker: cut, reference, level and check |
+| average, volts | Exact sums, and rounding |
