@@ -87,7 +87,7 @@ These are proved of a session's steps, for all inputs on which they return:
 
 That due answers are all taken before the next sample is added is checked on every call.
 
-The rest is only tested: reading and writing JSON, converting microvolts, finding channels by name, the order of the checks, the counts of rejected and missed markers, the quotas, and the loop that feeds the session and sends its answers. src/model.tests compares the whole server with a plain model on generated sessions, src/main.tests has examples and misbehaving clients, and test/ runs the built server at its largest sizes. It hasn't been tried with a real amplifier.
+The rest is only tested: reading and writing JSON, converting microvolts, turning a setup into its channels, conditions and limits, the order of the checks, the counts of rejected and missed markers, the quotas, and the loop that feeds the session and sends its answers. src/model.tests compares the whole server with a plain model on generated sessions, src/main.tests has examples and misbehaving clients, and test/ runs the built server at its largest sizes. It hasn't been tried with a real amplifier.
 
 ## The code
 | In src/ | |

@@ -61,17 +61,26 @@ pub spec fn Criteria.is_clean(self, window: [List<Reading>], waves: [Wave]) -> B
   }
 }
 
+pub spec fn Criteria.is_reported(
+  self,
+  found: Finding,
+  window: [List<Reading>],
+  waves: [Wave],
+) -> Bool {
+  not found.channels.is_empty()
+    and found.channels.all(channel => channel < window.size)
+    and every channel in 0..window.size {
+      found.channels.has(channel) == @shows(found.artifact, channel, window, waves)
+    }
+}
+
 // Returns the first kind of artifact that the trial has, with every channel that shows it.
 pub fn Criteria.inspect(self, window: Window, waves: Trial) -> Finding? {
   require @fits(window.size) and waves.size == window.size
   proved require every readings in window { readings.size >= 1 }
   proved require every wave in waves { wave.size >= 1 }
   claim (result is none) == @is_clean(window, waves)
-  claim if result is some(found) {
-    every channel in 0..window.size {
-      found.channels.has(channel) == @shows(found.artifact, channel, window, waves)
-    }
-  }
+  claim if result is some(found) { @is_reported(found, window, waves) }
 
   if @flat is some(limit) {
     channels = @checked.filter(channel => swing(window[channel]) < limit)

@@ -26,6 +26,12 @@ pub fn judge(plan: Plan, recording: Recording, marker: SampleNumber) -> Outcome 
       and not plan.criteria.is_clean(window, trial.of(window, plan.reference, plan.before))
   }
 
+  // A rejection names just the channels that show its artifact, and at least one.
+  claim if result is :spoiled(finding) {
+    recording.window(start, size) is some(window)
+      and plan.criteria.is_reported(finding, window, trial.of(window, plan.reference, plan.before))
+  }
+
   window = recording.window(marker - plan.before, plan.trial_size()) else return :incomplete
   waves = trial.of(window, plan.reference, plan.before)
   if plan.criteria.inspect(window, waves) is some(finding) {
