@@ -41,6 +41,17 @@ type Step =
   | lose(samples: Few)
   | early_marker(by: Few, condition: Few)
   | late_marker(by: Few, and_by: Few, condition: Few)
+  | status
+  | mistake(Mistake)
+
+// The bad blocks skip ahead and have good rows too, so it would show if any part were taken.
+type Mistake =
+  | repeated_block(back: Few)
+  | ragged_block(good_rows: Few, is_wide: Bool)
+  | loud_block(good_rows: Few)
+  | unknown_condition
+  | second_setup
+  | blank_line
 
 const channel_names: List<Text> = ["A", "B", "C", "D"]
 const condition_names: List<Text> = ["low", "high", "loud"]
@@ -62,9 +73,13 @@ type Model {
   sent: List<Mark> = [],
   waiting: List<Mark> = [],
   trials: List<List<List<List<Int>>>> = [[], [], []],  // by condition, trial, channel and sample
+  rejected: List<Mark> = [],
+  missed: List<Mark> = [],
   has_said_enough: Bool = false,
-  replies: List<Text> = [],
+  replies: List<Text> = [],  // to the latest line
 }
+
+type Exchange { line: Text, replies: List<Text> }
 
 // A limit that's given is `least` units or a few more, and at most 10 V.
 fn Limit.nanovolts(self, unit: Unit, least: Int, usual: Int) -> Int? {
@@ -142,6 +157,7 @@ fn limit_field(field: Str, limit: Int?) -> Text {
 }
 
 fn Model.reject(edit self, mark: Mark, reason: Str, bad: [Size]) {
+  @rejected.push(mark)
   why = "\"reason\":\"{reason}\",\"channels\":{names(bad)}"
   @replies.push(message("rejected", "{mark.fields()},{why}"))
 }
@@ -202,20 +218,40 @@ fn Model.answer_up_to(edit self, end: Int) {
   for mark in due { @answer(mark) }
 }
 
-// These two return the line to send.
+fn Model.refuse(edit self, problem: Str) {
+  @replies.push(message("error", "\"message\":{json.quote(problem)}"))
+}
+
+fn Model.report(edit self, kind: Str) {
+  counts = List.filled_by(@wanted.size, at => {
+    rejected = @rejected.count(mark => mark.condition == at)
+    missed = @missed.count(mark => mark.condition == at)
+    "\"{condition_names[at]}\":\{\"wanted\":{@wanted[at]},\"accepted\":{@trials[at].size},"
+      + "\"rejected\":{rejected},\"missed\":{missed}}"
+  })
+
+  progress = "\"next_sample\":{@next},\"waiting\":{@waiting.size},\"enough\":{@has_said_enough}"
+  @replies.push(message(kind, "{progress},\"conditions\":\{{counts.join(",")}}"))
+}
+
+fn block_line(first: Int, rows: [List<Int>]) -> Text {
+  message("samples", "\"first\":{first},\"rows\":{matrix(rows)}")
+}
+
+// These four return the line to send.
 fn Model.block(edit self, first: Int, rows: [List<Int>]) -> Text {
   for at, row in rows { @samples[first + at] = row }
   @next = first + rows.size
   @answer_up_to(@next)
-  message("samples", "\"first\":{first},\"rows\":{matrix(rows)}")
+  block_line(first, rows)
 }
 
 fn Model.mark(edit self, sample: Int, condition: Few) -> Text {
   mark = Mark { sample: sample.abs(), condition: condition % @wanted.size }
   if @sent.has(mark) {
-    problem = "the {condition_names[mark.condition]} marker at {mark.sample} was already sent"
-    @replies.push(message("error", "\"message\":\"{problem}\""))
+    @refuse("the {condition_names[mark.condition]} marker at {mark.sample} was already sent")
   } else if @next - (mark.sample - @before) > @retain {
+    @missed.push(mark)
     @replies.push(message("missed", mark.fields()))
   } else {
     @waiting.push(mark)
@@ -226,56 +262,135 @@ fn Model.mark(edit self, sample: Int, condition: Few) -> Text {
   message("marker", mark.fields())
 }
 
-// Plays the steps on the server and on the model, and returns the replies that they agree on.
-fn compare(shape: Shape, steps: [Step], seed: u64) -> List<Text> {
-  var rng = random.new(seed)
-  var model = Model(shape)
-  var lines: List<Text> = [model.setup()]
-  model.replies.push(message("ready", "\"trial_size\":{model.before + model.after}"))
-  for step in steps {
-    lines.push(match step {
-      :block(rows) => model.block(model.next, shape.noise(edit rng, rows + 1))
-      :long_block(rows) => model.block(model.next, shape.noise(edit rng, 4 * rows + 5))
-      :lose(samples) => model.block(model.next + samples * samples, shape.noise(edit rng, 1))
-      :early_marker(by, condition) => model.mark(model.next + by, condition)
-      :late_marker(by, and_by, condition) => model.mark(model.next - by - 2 * and_by, condition)
-    })
+fn Model.mistake(edit self, mistake: Mistake, edit rng: random.Rng) -> Text {
+  width = @shape.channels.size
+  match mistake {
+    :repeated_block(back) => {
+      first = @next - 1 - back
+      @refuse(
+        if first < 0 {
+          `"first": must be 0 to 999999999999999`
+        } else {
+          "samples can't go back: the next one is {@next}"
+        }
+      )
+
+      block_line(first, @shape.noise(edit rng, 3))
+    }
+    :ragged_block(good_rows, is_wide) => {
+      var rows = @shape.noise(edit rng, 4)
+      rows[good_rows] = List.filled(if is_wide { width + 1 } else { width - 1 }, 0)
+      @refuse("each row must have {width} values, one for each channel")
+      block_line(@next + 1, rows)
+    }
+    :loud_block(good_rows) => {
+      var rows = @shape.noise(edit rng, 4)
+      rows[good_rows][0] = 10_000_000_001
+      @refuse("\"rows[{good_rows}][0]\": must be -10000000.0 to 10000000.0")
+      block_line(@next + 1, rows)
+    }
+    :unknown_condition => {
+      @refuse("there's no condition named Low")
+      message("marker", "\"sample\":{@next},\"condition\":\"Low\"")
+    }
+    :second_setup => {
+      @refuse("the session is already set up")
+      @setup()
+    }
+    :blank_line => {
+      @refuse("must be JSON, but is empty")
+      ""
+    }
   }
+}
 
-  lines.push(`{"type":"end"}` + "\n")
-  model.answer_up_to(Int.max_value())
-  scenarios.run(main.main, settings: ["--listen", "127.0.0.1:8090"], () => {
-    text = write_bytes("recorder", lines.join("\n"), 1s).bytes().utf8_lossy()
-    replies = text.lines()
-    expect replies[replies.size - 1].starts_with(`{"type":"summary"`)
-    expect replies[..replies.size - 1].join("\n") == model.replies.join("\n")
-  })
-
-  model.replies
+fn Model.step(edit self, step: Step, edit rng: random.Rng) -> Text {
+  match step {
+    :block(rows) => @block(@next, @shape.noise(edit rng, rows + 1))
+    :long_block(rows) => @block(@next, @shape.noise(edit rng, 4 * rows + 5))
+    :lose(samples) => @block(@next + samples * samples, @shape.noise(edit rng, 1))
+    :early_marker(by, condition) => @mark(@next + by, condition)
+    :late_marker(by, and_by, condition) => @mark(@next - by - 2 * and_by, condition)
+    :status => {
+      @report("status")
+      `{"type":"status"}`
+    }
+    :mistake(mistake) => @mistake(mistake, edit rng)
+  }
 }
 
 fn Shape.noise(self, edit rng: random.Rng, rows: Size) -> List<List<Int>> {
-  List.filled_by(
-    rows,
-    _ => List.filled_by(@channels.size, _ => (rng.below(9) - 4) * @unit.nanovolts),
-  )
+  List.filled_by(rows, _ => {
+    List.filled_by(@channels.size, _ => (rng.below(9) - 4) * @unit.nanovolts)
+  })
+}
+
+// A whole session: each line that the recorder sends, with the replies that it should get.
+fn script(shape: Shape, steps: [Step], seed: u64) -> List<Exchange> {
+  var rng = random.new(seed), model = Model(shape)
+  ready = message("ready", "\"trial_size\":{model.before + model.after}")
+  var exchanges: List<Exchange> = [Exchange { line: model.setup(), replies: [ready] }]
+  for step in steps {
+    line = model.step(step, edit rng)
+    exchanges.push(Exchange { line, replies: replace(edit model.replies, []) })
+  }
+
+  model.answer_up_to(Int.max_value())
+  model.report("summary")
+  exchanges + [Exchange { line: `{"type":"end"}`, replies: model.replies }]
+}
+
+// Plays a session twice: a line at a time, to see which line each reply follows, and all at once.
+fn compare(exchanges: [Exchange]) {
+  scenarios.run(main.main, settings: ["--listen", "127.0.0.1:8090"], () => {
+    for at, exchange in exchanges {
+      reply = write_bytes("patient", "{exchange.line}\n", 1s)
+      expect reply.bytes().utf8_lossy() == as_lines(exchange.replies)
+      expect reply.is_closed() == (at == exchanges.size - 1)
+    }
+
+    reply = write_bytes("hasty", as_lines(exchanges.map(exchange => exchange.line)), 1s)
+    expect reply.bytes().utf8_lossy() == as_lines(exchanges.flat_map(exchange => exchange.replies))
+  })
+}
+
+fn as_lines(lines: [Text]) -> Text { lines.map(line => "{line}\n").join("") }
+
+// Generated steps are seldom enough to fill several windows, so these keep the samples coming.
+fn busy_steps(rounds: Size, seed: u64) -> List<Step> {
+  var rng = random.new(seed), steps = List<Step>()
+  for _ in 0..rounds {
+    steps.push(:block(rng.below(4)))
+    steps.push(:early_marker(rng.below(4), rng.below(4)))
+    steps.push(:late_marker(rng.below(4), rng.below(4), rng.below(4)))
+    if rng.below(20) == 0 { steps.push(:lose(rng.below(4))) }
+    if rng.below(20) == 0 { steps.push(:long_block(rng.below(4))) }
+    if rng.below(20) == 0 { steps.push(:status) }
+    if rng.below(5) == 0 {
+      steps.push(:mistake(match rng.below(6) {
+        0 => :repeated_block(rng.below(4))
+        1 => :ragged_block(rng.below(4), rng.below(2) == 0)
+        2 => :loud_block(rng.below(4))
+        3 => :unknown_condition
+        4 => :second_setup
+        else => :blank_line
+      }))
+    }
+  }
+
+  steps
 }
 
 test "the server agrees with the model" (shape: Shape, steps: List<Step>, seed: u64)
     with scenarios {
-  _ = compare(shape, steps, seed)
+  compare(script(shape, steps, seed))
+}
+
+test "they agree on a busy session of any shape" (shape: Shape, seed: u64) with scenarios {
+  compare(script(shape, busy_steps(12, seed), seed))
 }
 
 test "they agree on a long session that has every kind of reply" with scenarios {
-  var rng = random.new(1), steps = List<Step>()
-  for _ in 0..300 {
-    steps.push(:block(rng.below(4)))
-    steps.push(:early_marker(rng.below(4), rng.below(2)))
-    steps.push(:late_marker(rng.below(4), rng.below(4), rng.below(2)))
-    if rng.below(20) == 0 { steps.push(:lose(rng.below(4))) }
-    if rng.below(20) == 0 { steps.push(:long_block(rng.below(4))) }
-  }
-
   shape = Shape {
     before: 1,
     after: 2,
@@ -294,10 +409,14 @@ test "they agree on a long session that has every kind of reply" with scenarios 
     blink: :given(1),
   }
 
-  replies = compare(shape, steps, 2)
-  for word in [
-    "trial", "average", "enough", "missed", "error", "flat", "jump", "blink", "incomplete",
-  ] {
-    expect replies.any(reply => reply.contains("\"{word}\""))
+  exchanges = script(shape, busy_steps(300, 1), 2)
+  compare(exchanges)
+  replies = exchanges.flat_map(exchange => exchange.replies)
+  for word in ["trial", "average", "enough", "missed", "error", "status", "summary"] {
+    expect replies.any(reply => reply.contains("\"type\":\"{word}\""))
+  }
+
+  for reason in ["flat", "jump", "blink", "incomplete"] {
+    expect replies.any(reply => reply.contains("\"reason\":\"{reason}\""))
   }
 }
