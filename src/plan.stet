@@ -35,31 +35,92 @@ pub data Setup is Json {
 
 pub data Condition { name: Name, wanted: TrialCount }
 
-// A setup that has been checked.
-pub data Plan {
-  channels: List<Name>,
-  reference: List<Size>,  // the positions of the channels whose mean is subtracted
-  before: SampleCount,    // the samples of a trial that come before its marker
-  after: SampleCount,     // the marker's own sample, and those that follow it
-  retain: SampleCount,    // how many of the latest samples are kept for late markers
-  conditions: List<Condition>,
-  criteria: Criteria,
+// A setup that has been checked. Only `Plan.new` can make one.
+pub type Plan {
+  pub readonly channels: List<Name>,
+  pub readonly reference: List<Size>,  // the positions of the channels whose mean is subtracted
+  pub readonly before: SampleCount,    // the samples of a trial that come before its marker
+  pub readonly after: SampleCount,     // the marker's own sample, and those that follow it
+  pub readonly retain: SampleCount,    // how many of the latest samples are kept for late markers
+  pub readonly conditions: List<Condition>,
+  pub readonly criteria: Criteria,
 }
   where 1 <= channels.size <= max_channels
     and conditions.size >= 1
     and before + after <= retain
     and every channel in reference { channel < channels.size }
     and criteria.fits(channels.size)
+  claim @channels.all_distinct(name => name) and @conditions.all_distinct(each => each.name)
 
 pub data BadSetup { problem: Text }
 
-pub fn Plan.new(setup: Setup) -> Plan fails BadSetup {
-  claim if succeeds {
-    result.channels == setup.channels
-      and result.before == setup.before
-      and result.after == setup.after
-      and result.retain == setup.retain
+// Whether `names` has only channels, and none of them twice.
+pub spec fn is_choice_of(names: [Name], channels: [Name]) -> Bool {
+  names.all_distinct(name => name) and every name in names { channels.has(name) }
+}
+
+pub spec fn Setup.is_within_quotas(self) -> Bool {
+  trial_values = @channels.size * (@before + @after)
+  1 <= @channels.size <= max_channels
+    and 1 <= @conditions.size <= max_conditions
+    and trial_values <= max_trial_values
+    and @channels.size * @retain <= max_retained_values
+    and @conditions.size * trial_values <= max_average_values
+}
+
+pub spec fn Setup.has_valid_checks(self) -> Bool {
+  is_choice_of(@unchecked, @channels)
+    and if @blink_channels is some(names) {
+      is_choice_of(names, @channels) and every name in names { not @unchecked.has(name) }
+    }
+}
+
+pub spec fn Setup.is_valid(self) -> Bool {
+  @is_within_quotas()
+    and @before + @after <= @retain
+    and @channels.all_distinct(name => name)
+    and is_choice_of(@reference, @channels)
+    and @has_valid_checks()
+}
+
+// Whether the criteria have this setup's limits, and look at just the channels that it says.
+pub spec fn Setup.asks_for(self, criteria: Criteria) -> Bool {
+  is_same_limit(criteria.flat, @flat)
+    and is_same_limit(criteria.jump, @jump)
+    and is_same_limit(criteria.blink, @blink)
+    and every at, name in @channels {
+      criteria.checked.has(at) != @unchecked.has(name)
+        and criteria.blink_channels.has(at) == match @blink_channels {
+          some(names) => names.has(name)
+          none => not @unchecked.has(name)
+        }
+    }
+}
+
+pub spec fn is_same_limit(limit: Size?, sent: SentLimit?) -> Bool {
+  match sent {
+    some(microvolts) => limit is some(nanovolts) and nanovolts == volts.to_nanovolts(microvolts)
+    none => limit is none
   }
+}
+
+pub spec fn Plan.is_for(self, setup: Setup) -> Bool {
+  @channels == setup.channels
+    and @before == setup.before
+    and @after == setup.after
+    and @retain == setup.retain
+    and @reference.size == setup.reference.size
+    and (every at, channel in @reference { @channels[channel] == setup.reference[at] })
+    and @conditions.size == setup.conditions.size
+    and (every at, entry in setup.conditions.entry_list() {
+      @conditions[at].name == entry.key and @conditions[at].wanted == entry.value
+    })
+    and setup.asks_for(@criteria)
+}
+
+pub fn Plan.new(setup: Setup) -> Plan fails BadSetup {
+  claim succeeds == setup.is_valid()
+  claim if succeeds { result.is_for(setup) }
 
   Setup { channels, before, after, retain, .. } = setup
   conditions = setup.conditions.map((name, wanted) => Condition { name, wanted })
@@ -84,6 +145,10 @@ pub fn Plan.new(setup: Setup) -> Plan fails BadSetup {
 }
 
 fn Setup.criteria(self) -> Criteria fails BadSetup {
+  proved require @channels.all_distinct(name => name)
+  claim succeeds == @has_valid_checks()
+  claim if succeeds { @asks_for(result) and result.fits(@channels.size) }
+
   unchecked = positions(@channels, @unchecked, "unchecked")
   checked = List.filled_by(@channels.size, at => Size(at)).filter(at => not unchecked.has(at))
   blink_channels = match @blink_channels {
@@ -99,6 +164,12 @@ fn limit(microvolts: SentLimit?) -> Size? { Size(volts.to_nanovolts(try microvol
 
 // Finds the channels that a field of the setup names.
 fn positions(channels: [Name], names: [Name], field: Str) -> List<Size> fails BadSetup {
+  claim succeeds == is_choice_of(names, channels)
+  claim if succeeds {
+    result.size == names.size
+      and every at, channel in result { channel < channels.size and channels[channel] == names[at] }
+  }
+
   if Set.of(names).size < names.size { refuse("{field} names a channel twice") }
   names.map(name => channels.find(name) else refuse("{field} names {name}, which isn't a channel"))
 }

@@ -7,10 +7,18 @@ pub type SentReading = F64 where -10_000_000.0 <= it <= 10_000_000.0
 pub type Microvolts = Decimal(3)
 
 pub fn to_nanovolts(microvolts: SentReading) -> Reading {
+  // The slack beyond half a nanovolt is for the floats' own rounding.
+  claim (F64(result) - microvolts * 1000.0).abs() <= 0.501
+  claim never panics
+
   (microvolts * 1000.0).round().to_int() else panic("a reading is finite")
 }
 
-pub fn to_microvolts(nanovolts: Int) -> Microvolts { Microvolts.units(nanovolts) }
+pub fn to_microvolts(nanovolts: Int) -> Microvolts {
+  claim result.units == nanovolts
+
+  Microvolts.units(nanovolts)
+}
 
 // The whole number that's nearest to total / count. A half goes up.
 pub spec fn nearest(total: Int, count: Int) -> Int { (2 * total + count).floor_div(2 * count) }
