@@ -80,6 +80,26 @@ test "samples may skip ahead, but can't go back" with scenarios {
   })
 }
 
+test "a block with no rows does nothing, wherever it claims to start" with scenarios {
+  with_server(() => {
+    expect send(setup) == [ready]
+    expect send(samples(0, "[[1,2],[3,4]]")) == []
+    for first in [0, 2, 50] { expect send(samples(first, "[]")) == [] }
+    expect next_sample() == 2
+  })
+}
+
+test "the last sample number can be used, and then no more" with scenarios {
+  with_server(() => {
+    expect send(setup) == [ready]
+    expect gist(tone(999_999_999_999_998, "standard", 1)) == ["trial 999999999999998"]
+    expect send(samples(999_999_999_999_999, "[[1,2]]"))
+      == [error("samples can't go back: the next one is 1000000000000000")]
+    expect send(marker(999_999_999_999_999)) == []
+    expect gist(send(`{"type":"end"}`)) == ["rejected 999999999999999 incomplete", "summary"]
+  })
+}
+
 test "a block with one bad row is refused whole" with scenarios {
   with_server(() => {
     expect send(setup) == [ready]

@@ -38,6 +38,7 @@ table Unit   | nanovolts: Int {
 type Step =
   | block(rows: Few)
   | long_block(rows: Few)
+  | empty_block(at: Few)
   | lose(samples: Few)
   | early_marker(by: Few, condition: Few)
   | late_marker(by: Few, and_by: Few, condition: Few)
@@ -308,6 +309,7 @@ fn Model.step(edit self, step: Step, edit rng: random.Rng) -> Text {
   match step {
     :block(rows) => @block(@next, @shape.noise(edit rng, rows + 1))
     :long_block(rows) => @block(@next, @shape.noise(edit rng, 4 * rows + 5))
+    :empty_block(at) => block_line((@next + at - 2).abs(), [])
     :lose(samples) => @block(@next + samples * samples, @shape.noise(edit rng, 1))
     :early_marker(by, condition) => @mark(@next + by, condition)
     :late_marker(by, and_by, condition) => @mark(@next - by - 2 * and_by, condition)

@@ -71,8 +71,18 @@ pub fn Session.new(take plan: Plan) -> Session {
   Session { plan, recording, averages, losses: List.filled(plan.conditions.size, Losses {}) }
 }
 
+// Whether each row has a number that's new and in range, and a reading for each channel.
+pub spec fn Session.is_good_block<T: Exact>(self, first: Int, rows: [List<T>]) -> Bool {
+  every at, row in rows {
+    @recording.next <= first + at <= max_sample_number and row.size == @plan.channels.size
+  }
+}
+
 // Checks a whole block of samples before any of it is added.
 pub fn Session.check_block(self, first: SampleNumber, rows: [Row]) fails Refusal {
+  claim succeeds == @is_good_block(first, rows)
+
+  if rows.is_empty() { return }
   channels = @plan.channels.size
   if first < @recording.next { fail Refusal.repeated_samples(@recording.next) }
   if rows.any(row => row.size != channels) { fail Refusal.wrong_width(channels) }
