@@ -11,14 +11,29 @@ pub data Marker { sample: SampleNumber, condition: Size }
 
 pub data Losses { rejected: Size = 0, missed: Size = 0 }
 
+pub type Fate = accepted | rejected | missed
+pub data Verdict { marker: Marker, fate: Fate }
+
+pub spec fn fate_of(outcome: Outcome) -> Fate {
+  match outcome {
+    :accepted(_) => :accepted
+    :spoiled(_) | :incomplete => :rejected
+  }
+}
+
+pub spec fn tally(verdicts: [Verdict], condition: Int, fate: Fate) -> Int {
+  verdicts.count(verdict => verdict.marker.condition == condition and verdict.fate == fate)
+}
+
 pub type Session {
   pub readonly plan: Plan,
   pub readonly recording: Recording,
-  pub readonly averages: List<Average>,  // one for each condition
-  pub readonly losses: List<Losses>,  // one for each condition
+  pub readonly averages: List<Average>,     // one for each condition
+  pub readonly losses: List<Losses>,        // one for each condition
   pub readonly waiting: List<Marker> = [],  // markers that have no answer yet, earliest first
-  seen: Set<Marker> = Set(),  // so that a marker that's sent again isn't counted twice
-  has_ended: Bool = false,
+  pub readonly seen: Set<Marker> = Set(),   // so that one that's sent again isn't counted twice
+  pub readonly has_ended: Bool = false,
+  pub readonly verdicts: ProofOnly<List<Verdict>> = proof_only([]),  // in the order they were given
 }
   claim @recording.channels == @plan.channels.size and @recording.retain() == @plan.retain
   claim @averages.size == @plan.conditions.size and every average in @averages {
@@ -28,6 +43,26 @@ pub type Session {
   claim every marker in @waiting { marker.condition < @plan.conditions.size }
   claim every later in 0..@waiting.size {
     every earlier in 0..later { @waiting[earlier].sample <= @waiting[later].sample }
+  }
+
+  // A marker that was taken either waits or has one verdict, and no other marker does either.
+  claim every marker: Marker {
+    @waiting.count_of(marker) + @verdicts.count(verdict => verdict.marker == marker)
+      == if @seen.has(marker) { 1 } else { 0 }
+  }
+
+  // Each condition's counts are of its own verdicts, and leave out none of its markers.
+  claim every condition in 0..@plan.conditions.size {
+    @averages[condition].count == tally(@verdicts, condition, :accepted)
+      and @losses[condition].rejected == tally(@verdicts, condition, :rejected)
+      and @losses[condition].missed == tally(@verdicts, condition, :missed)
+  }
+  claim every condition in 0..@plan.conditions.size {
+    @seen.count(marker => marker.condition == condition)
+      == @averages[condition].count
+        + @losses[condition].rejected
+        + @losses[condition].missed
+        + @waiting.count(marker => marker.condition == condition)
   }
 
 pub type Arrival = in_time | too_late
@@ -63,6 +98,7 @@ pub fn Session.new(take plan: Plan) -> Session {
   claim identical(result.plan, old plan)
     and result.waiting.is_empty()
     and result.recording.next == 0
+  claim result.seen.is_empty() and result.verdicts.is_empty() and not result.has_ended
   claim every average in result.averages { average.count == 0 }
   claim not result.has_enough()
 
@@ -110,7 +146,14 @@ pub fn Session.add_sample(edit self, number: SampleNumber, take row: Row) {
 
 // A marker that's in time gets its answer from `next_answer`.
 pub fn Session.add_marker(edit self, sample: SampleNumber, name: Str) -> Arrival fails Refusal {
-  claim identical(self, Session { ..old self, waiting: @waiting, seen: @seen, losses: @losses })
+  claim identical(self, Session {
+    ..old self,
+    waiting: @waiting,
+    seen: @seen,
+    losses: @losses,
+    verdicts: @verdicts,
+  })
+
   claim if fails { identical(self, old self) }
   claim if succeeds {
     (result is :too_late) == (sample - @plan.before < @recording.next - @plan.retain)
@@ -120,16 +163,23 @@ pub fn Session.add_marker(edit self, sample: SampleNumber, name: Str) -> Arrival
     none => fails
     some(condition) => {
       marker = Marker { sample, condition }
-      is_new = not (old @seen).has(marker)
-      has_room = (old @seen).size < max_markers and (old @waiting).size < max_waiting
+      is_late = sample - @plan.before < @recording.next - @plan.retain
+      must_wait = not is_late and not @has_ended and sample + @plan.after > @recording.next
+      has_room =
+        (old @seen).size < max_markers and not (must_wait and (old @waiting).size >= max_waiting)
 
       // A marker is taken once and only once, and joins those that wait unless it's missed.
-      (if is_new and has_room { succeeds })
+      succeeds == (has_room and not (old @seen).has(marker))
         and if succeeds {
-          is_new and @seen.has(marker) and @seen.has_all(old @seen) and match result {
-            :in_time => is_permutation(@waiting, old @waiting + [marker])
-            :too_late => @waiting == old @waiting
-          }
+          (every other: Marker {
+            @seen.has(other) == (other == marker or (old @seen).has(other))
+          })
+            and match result {
+              :in_time =>
+                is_permutation(@waiting, old @waiting + [marker]) and @verdicts == old @verdicts
+              :too_late => @waiting == old @waiting
+                and @verdicts == old @verdicts + [Verdict { marker, fate: :missed }]
+            }
         }
     }
   }
@@ -147,6 +197,7 @@ pub fn Session.add_marker(edit self, sample: SampleNumber, name: Str) -> Arrival
   @seen.add(marker)
   if is_late {
     @losses[condition].missed += 1
+    @verdicts = proof_only(@verdicts + [Verdict { marker, fate: :missed }])
     return :too_late
   }
 
@@ -182,10 +233,15 @@ pub fn Session.next_answer(edit self) -> Answer? {
     waiting: @waiting,
     averages: @averages,
     losses: @losses,
+    verdicts: @verdicts,
   })
 
   // Each answer takes just its own marker off the list, and comes when the window has passed.
   claim if result is some(answer) { old @waiting == [answer.marker] + @waiting }
+  claim if result is some(Answer { marker, outcome, .. }) {
+    @verdicts == old @verdicts + [Verdict { marker, fate: fate_of(outcome) }]
+  }
+
   claim if result is none { identical(self, old self) }
   claim (result is none) == every marker in old @waiting {
     not @has_ended and marker.sample + @plan.after - 1 >= @recording.next
@@ -223,5 +279,6 @@ pub fn Session.next_answer(edit self) -> Answer? {
     :spoiled(_) | :incomplete => @losses[marker.condition].rejected += 1
   }
 
+  @verdicts = proof_only(@verdicts + [Verdict { marker, fate: fate_of(outcome) }])
   Answer { marker, outcome, makes_enough: @has_enough() and not had_enough }
 }
