@@ -19,15 +19,26 @@ data Slot { number: SampleNumber, row: Row }
 pub type Recording {
   pub readonly channels: Size,
   pub readonly next: Size = 0,  // the number after the newest sample's
+  pub readonly history: ProofOnly<SpecMap<Int, Row>> = proof_only(SpecMap<Int, Row>()),
   slots: List<Slot?>,
 } where slots.size >= 1
   claim every slot in @slots {
     if slot is some(held) { held.number < @next and held.row.size == @channels }
   }
 
+  // The history has every sample that was ever added, and the ring agrees with the end of it.
+  claim every number, _ in @history { 0 <= number < @next }
+  claim every number in max(@next - @slots.size, 0)..@next {
+    match @slots[number % @slots.size] {
+      some(held) if held.number == number => @history.get(number) == some(held.row)
+      else => not @history.has(number)
+    }
+  }
+
 pub fn Recording.new(channels: Size, retain: Size) -> Recording {
   require retain >= 1
   claim result.channels == channels and result.retain() == retain and result.next == 0
+  claim result.history.is_empty()
 
   Recording { channels, slots: List.filled(retain, none) }
 }
@@ -40,6 +51,7 @@ pub fn Recording.oldest(self) -> Int { @next - @retain() }
 // Returns none for a sample that was lost, is too old, or is yet to come.
 pub fn Recording.get(self, number: Int) -> read Row? {
   claim if result is some(row) { row.size == @channels and @oldest() <= number < @next }
+  claim if number >= @oldest() { result == @history.get(number) }
 
   if number < max(@oldest(), 0) { return none }
   slot = try @slots[number % @slots.size]
@@ -50,14 +62,21 @@ pub fn Recording.add(edit self, number: SampleNumber, take row: Row) {
   require number >= @next and row.size == @channels
   claim @next == number + 1 and @channels == old @channels and @retain() == old @retain()
   claim @get(number) == some(old row)
+  claim @history == (old @history).with_entry(number, old row)
 
   // No other sample changes or appears, and only those that are now too old are dropped.
   claim every other: Int {
     if other != number and other >= @oldest() { @get(other) == (old self).get(other) }
   }
 
+  @history = proof_only(@history.with_entry(number, row))
   @slots[number % @slots.size] = Slot { number, row }
   @next = number + 1
+}
+
+// Whether the recorder sent all of the samples from `start` up to `end`, retained or not.
+pub spec fn Recording.was_sent(self, start: Int, end: Int) -> Bool {
+  every number in start..end { @history.has(number) }
 }
 
 pub spec fn Recording.has_all(self, start: Int, size: Int) -> Bool {

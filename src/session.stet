@@ -45,6 +45,13 @@ pub type Session {
     every earlier in 0..later { @waiting[earlier].sample <= @waiting[later].sample }
   }
 
+  // A waiting marker's window is retained, unless it already lacks a sample that was never sent.
+  claim every marker in @waiting {
+    start = marker.sample - @plan.before
+    start >= @recording.oldest()
+      or not @recording.was_sent(start, min(marker.sample + @plan.after, @recording.next))
+  }
+
   // A marker that was taken either waits or has one verdict, and no other marker does either.
   claim every marker: Marker {
     @waiting.count_of(marker) + @verdicts.count(verdict => verdict.marker == marker)
@@ -131,6 +138,7 @@ pub fn Session.add_sample(edit self, number: SampleNumber, take row: Row) {
   require not @has_answer()
   claim identical(self, Session { ..old self, recording: @recording })
   claim @recording.next == number + 1 and @recording.get(number) == some(old row)
+  claim @recording.history == (old @recording.history).with_entry(number, old row)
 
   // Unless the recorder skipped some, no sample that a waiting marker needs is dropped.
   claim if number == old @recording.next {
@@ -253,6 +261,16 @@ pub fn Session.next_answer(edit self) -> Answer? {
 
   claim if result is some(answer) {
     answer.outcome == judge(@plan, @recording, answer.marker.sample)
+  }
+
+  // However long it waited, and whatever overlaps it, a marker gets every sample that was sent.
+  claim if result is some(Answer { marker, outcome, .. }) {
+    start = marker.sample - @plan.before
+    end = marker.sample + @plan.after
+    (outcome is :incomplete) != @recording.was_sent(start, end)
+      and if outcome is not :incomplete {
+        every number in start..end { @recording.get(number) == @recording.history.get(number) }
+      }
   }
 
   // An accepted trial joins its own condition's average, and nothing else changes any average.
