@@ -40,11 +40,15 @@ pub fn Average.add(edit self, waves: Trial) {
 }
 
 // The mean of the trials so far, to the nearest nanovolt.
+pub spec fn Average.mean_at(self, channel: Int, at: Int) -> Int {
+  nearest(total(@trials, channel, at), max(@trials.size, 1))
+}
+
 pub fn Average.waves(self) -> List<Wave> {
   require @count >= 1
   claim has_shape(result, @channels, @size)
   claim every channel, wave in result {
-    every at, value in wave { value == nearest(total(@trials, channel, at), @trials.size) }
+    every at, value in wave { value == @mean_at(channel, at) }
   }
 
   @sums.map(sums => sums.map(sum => mean(sum, @count)))

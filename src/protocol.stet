@@ -2,9 +2,9 @@
 import json { Json }
 import ./plan { Name, Plan, Setup }
 import ./recording { Row, SampleNumber }
-import ./session { Answer, Session }
-import ./trial { Wave }
-import ./volts { Microvolts, SentReading }
+import ./session { Answer, Session, tally }
+import ./trial { Wave, has_shape }
+import ./volts { Microvolts, Reading, SentReading }
 
 pub const max_line_size = 1 << 20
 
@@ -40,13 +40,46 @@ pub fn parse(line: [u8]) -> Request fails json.Error {
   json.decode_strict<Request>(line, accepts_non_finite: false)
 }
 
+pub spec fn is_in_nanovolts(row: [Reading], sent: [SentReading]) -> Bool {
+  row.size == sent.size
+    and every channel, reading in row { reading == volts.to_nanovolts(sent[channel]) }
+}
+
 pub fn Samples.in_nanovolts(self) -> List<Row> {
+  claim result.size == @rows.size and every at, row in result { is_in_nanovolts(row, @rows[at]) }
+
   @rows.map(row => row.map(reading => volts.to_nanovolts(reading)))
 }
 
 pub fn Reply.line(self) -> Text { json.encode(self) + "\n" }
 
+// Whether the reply names the answer's marker, and has its trial or the reason why there's none.
+pub spec fn Reply.gives(self, answer: Answer, plan: Plan) -> Bool {
+  sample = answer.marker.sample
+  plan.conditions.get(answer.marker.condition) is some(condition) and match answer.outcome {
+    :accepted(waves) => self is :trial(sent)
+      and sent.sample == sample
+      and sent.condition == condition.name
+      and is_in_microvolts(sent.values, waves)
+    :spoiled(finding) => self is :rejected(sent)
+      and sent.sample == sample
+      and sent.condition == condition.name
+      and sent.reason == finding.artifact.name
+      and sent.channels.size == finding.channels.size
+      and every at, channel in finding.channels {
+        plan.channels.get(channel) == some(sent.channels[at])
+      }
+    :incomplete => self is :rejected(sent)
+      and sent.sample == sample
+      and sent.condition == condition.name
+      and sent.reason == "incomplete"
+      and sent.channels.is_empty()
+  }
+}
+
 pub fn answer(plan: Plan, answer: Answer) -> Reply {
+  claim result.gives(answer, plan)
+
   sample = answer.marker.sample
   condition = plan.conditions[answer.marker.condition].name
   match answer.outcome {
@@ -59,7 +92,20 @@ pub fn answer(plan: Plan, answer: Answer) -> Reply {
   }
 }
 
+pub spec fn Reply.gives_average(self, session: Session, condition: Int) -> Bool {
+  self is :average(sent)
+    and session.averages.get(condition) is some(running)
+    and sent.condition == session.plan.conditions[condition].name
+    and sent.trials == running.trials.size
+    and has_shape(sent.values, session.plan.channels.size, session.plan.before + session.plan.after)
+    and every channel, wave in sent.values {
+      every at, value in wave { value.units == running.mean_at(channel, at) }
+    }
+}
+
 pub fn average(session: Session, condition: Size) -> Reply {
+  claim result.gives_average(session, condition)
+
   running = session.averages[condition]
   :average(Average {
     condition: session.plan.conditions[condition].name,
@@ -68,13 +114,42 @@ pub fn average(session: Session, condition: Size) -> Reply {
   })
 }
 
+pub spec fn is_in_microvolts(sent: [List<Microvolts>], waves: [Wave]) -> Bool {
+  sent.size == waves.size and every channel, wave in waves {
+    sent[channel].size == wave.size and every at, value in wave { sent[channel][at].units == value }
+  }
+}
+
 fn in_microvolts(waves: [Wave]) -> List<List<Microvolts>> {
+  claim is_in_microvolts(result, waves)
+
   waves.map(wave => wave.map(value => volts.to_microvolts(value)))
 }
 
+pub spec fn Status.describes(self, session: Session) -> Bool {
+  @next_sample == session.recording.next
+    and @waiting == session.waiting.size
+    and @enough == session.has_enough()
+    and @conditions.size == session.plan.conditions.size
+    and every at, condition in session.plan.conditions {
+      @conditions.get(condition.name) is some(counts)
+        and counts.wanted == condition.wanted
+        and counts.accepted == tally(session.verdicts, at, :accepted)
+        and counts.rejected == tally(session.verdicts, at, :rejected)
+        and counts.missed == tally(session.verdicts, at, :missed)
+    }
+}
+
 pub fn status(session: Session) -> Status {
+  claim result.describes(session)
+
   var conditions = Map<Name, Counts>()
   for at, condition in session.plan.conditions {
+    invariant conditions.size == at
+    invariant every later in at..session.plan.conditions.size {
+      not conditions.has(session.plan.conditions[later].name)
+    }
+
     conditions[condition.name] = Counts {
       wanted: condition.wanted,
       accepted: session.averages[at].count,
