@@ -3,8 +3,9 @@ import net
 import tasks
 import server/listener { Connection }
 import ./plan { Plan }
-import ./protocol { Marker, Ready, Reply, Request, Samples, max_line_size }
-import ./session { Session }
+import ./protocol { Marker, Ready, Request, Samples, max_line_size }
+import ./session { Answer, Session, Verdict, fate_of }
+import ./transcript { Transcript, adds_an_error, enoughs_in, verdicts_in }
 
 // A volunteer may rest between blocks of tones, and closing the connection would lose the averages.
 const longest_pause = 1h
@@ -22,85 +23,167 @@ pub const options: listener.Options = listener.Options {
 }
 
 pub fn handle_connection(edit connection: Connection) {
+  claim never uses Connection.send except [Transcript.send]
+  claim Transcript.new.calls.size <= 1
+
+  var sent = Transcript()
+
   // A bad first line closes the connection, since the client may be speaking some other protocol.
-  first = read_request(edit connection) else return
+  first = read_request(edit connection, edit sent) else return
   :setup(setup) =
-    first else return send(edit connection, protocol.error("the first message must be a setup"))
-  plan = Plan(setup) catch e { return send(edit connection, protocol.error(e.problem)) }
+    first else return sent.refuse(edit connection, "the first message must be a setup")
+  plan = Plan(setup) catch e { return sent.refuse(edit connection, e.problem) }
   connection.idle_timeout = longest_pause
-  send(edit connection, :ready(Ready { trial_size: plan.trial_size() }))
+  sent.send(edit connection, :ready(Ready { trial_size: plan.trial_size() }))
 
   var session = Session(plan)
+  run_session(edit connection, edit sent, edit session)
+}
+
+// Nothing is owed to the recorder until it sends more.
+spec fn is_caught_up(sent: Transcript, session: Session) -> Bool {
+  sent.agrees_with(session) and not session.has_answer()
+}
+
+fn run_session(edit connection: Connection, edit sent: Transcript, edit session: Session) {
+  proved require is_caught_up(sent, session)
+
+  // Each marker that was taken gets exactly one answer, and no other marker gets any.
+  claim if succeeds {
+    every marker: session.Marker {
+      verdicts_in(sent.replies, session.plan).count(verdict => verdict.marker == marker)
+        == if session.seen.has(marker) { 1 } else { 0 }
+    }
+  }
+
+  claim if succeeds { sent.agrees_with(session) and session.waiting.is_empty() }
+  claim if succeeds {
+    sent.replies.last() is some(:summary(summary)) and summary.describes(session)
+  }
 
   // From here on a bad line is only refused, so that it doesn't cost the whole recording.
   loop {
-    match read_request(edit connection) else continue {
-      :setup(_) => send(edit connection, protocol.error("the session is already set up"))
-      :samples(samples) => add_samples(edit connection, edit session, samples)
-      :marker(marker) => add_marker(edit connection, edit session, marker)
-      :status => send(edit connection, :status(protocol.status(session)))
+    invariant is_caught_up(sent, session)
+
+    match read_request(edit connection, edit sent) else continue {
+      :setup(_) => sent.refuse(edit connection, "the session is already set up")
+      :samples(samples) => add_samples(edit connection, edit sent, edit session, samples)
+      :marker(marker) => add_marker(edit connection, edit sent, edit session, marker)
+      :status => sent.send(edit connection, :status(protocol.status(session)))
       :end => break
     }
   }
 
   session.end()
-  send_answers(edit connection, edit session)
-  send(edit connection, :summary(protocol.status(session)))
+  send_answers(edit connection, edit sent, edit session)
+  sent.send(edit connection, :summary(protocol.status(session)))
 }
 
-fn add_samples(edit connection: Connection, edit session: Session, samples: Samples) {
+fn add_samples(
+  edit connection: Connection,
+  edit sent: Transcript,
+  edit session: Session,
+  samples: Samples,
+) {
+  proved require is_caught_up(sent, session)
+  claim if succeeds { is_caught_up(sent, session) }
+
   rows = samples.in_nanovolts()
   session.check_block(samples.first, rows) catch refusal {
-    return send(edit connection, protocol.error("{refusal}"))
+    return sent.refuse(edit connection, "{refusal}")
   }
 
   // A block may be longer than what's retained, so each trial is cut as soon as it's complete.
   for at, row in take rows {
+    invariant is_caught_up(sent, session)
+
     session.add_sample(samples.first + at, row)
-    send_answers(edit connection, edit session)
+    send_answers(edit connection, edit sent, edit session)
   }
 }
 
-fn add_marker(edit connection: Connection, edit session: Session, marker: Marker) {
+fn add_marker(
+  edit connection: Connection,
+  edit sent: Transcript,
+  edit session: Session,
+  marker: Marker,
+) {
+  proved require is_caught_up(sent, session)
+  claim if succeeds { is_caught_up(sent, session) }
+
   arrival = session.add_marker(marker.sample, marker.condition) catch refusal {
-    return send(edit connection, protocol.error("{refusal}"))
+    return sent.refuse(edit connection, "{refusal}")
   }
 
   match arrival {
-    :in_time => send_answers(edit connection, edit session)
-    :too_late => send(edit connection, :missed(marker))
+    :in_time => send_answers(edit connection, edit sent, edit session)
+    :too_late => sent.send(edit connection, :missed(marker))
   }
 }
 
 // Cuts and sends one trial at a time, since thousands of large ones may be due at once.
-fn send_answers(edit connection: Connection, edit session: Session) {
-  while session.next_answer() is some(answer) {
-    send(edit connection, protocol.answer(session.plan, answer))
-    if answer.outcome is :accepted(_) {
-      send(edit connection, protocol.average(session, answer.marker.condition))
-    }
+fn send_answers(edit connection: Connection, edit sent: Transcript, edit session: Session) {
+  proved require sent.agrees_with(session)
+  claim if succeeds { is_caught_up(sent, session) }
+  claim identical(session.plan, old session.plan)
+    and identical(session.recording, old session.recording)
+  claim identical(session.seen, old session.seen) and session.has_ended == old session.has_ended
 
-    if answer.makes_enough { send(edit connection, :enough) }
+  while session.next_answer() is some(answer) {
+    invariant sent.agrees_with(session)
+
+    send_answer(edit connection, edit sent, session, answer)
     if not tasks.yield_now() { fail listener.EndReason.aborted }
   }
 }
 
+fn send_answer(
+  edit connection: Connection,
+  edit sent: Transcript,
+  session: Session,
+  answer: Answer,
+) {
+  claim if succeeds {
+    verdict = Verdict { marker: answer.marker, fate: fate_of(answer.outcome) }
+    verdicts_in(sent.replies, session.plan)
+      == verdicts_in(old sent.replies, session.plan) + [verdict]
+  }
+
+  claim if succeeds {
+    enoughs_in(sent.replies)
+      == enoughs_in(old sent.replies) + if answer.makes_enough { 1 } else { 0 }
+  }
+
+  sent.send(edit connection, protocol.answer(session.plan, answer))
+  if answer.outcome is :accepted(_) {
+    sent.send(edit connection, protocol.average(session, answer.marker.condition))
+  }
+
+  if answer.makes_enough { sent.send(edit connection, :enough) }
+}
+
 // Returns none if the next line isn't a request, after telling the client why.
-fn read_request(edit connection: Connection) -> Request? {
+fn read_request(edit connection: Connection, edit sent: Transcript) -> Request? {
+  claim if succeeds {
+    if result is none {
+      adds_an_error(old sent.replies, sent.replies)
+    } else {
+      identical(sent.replies, old sent.replies)
+    }
+  }
+
   connection.mark_idle()  // A shutdown doesn't wait for a connection that is between requests.
   line = connection.read_line(max_line_size) catch :too_long {
-    send(edit connection, protocol.error("a line may have at most {max_line_size} bytes"))
+    sent.refuse(edit connection, "a line may have at most {max_line_size} bytes")
     connection.skip_line()
     return none
   }
 
   protocol.parse(line) catch e {
-    send(edit connection, protocol.error("{e}"))
+    sent.refuse(edit connection, "{e}")
     none
   }
 }
-
-fn send(edit connection: Connection, reply: Reply) { connection.send(reply.line()) }
 
 // The listener calls this whenever a connection ends, unless handle_connection returned normally.
 pub fn send_goodbye(socket: net.Conn, reason: listener.EndReason) {

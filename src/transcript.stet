@@ -1,0 +1,59 @@
+// The one way to send a reply. Only proofs see the list of what was sent.
+import server/listener { Connection }
+import ./plan { Name, Plan }
+import ./protocol { Reply }
+import ./recording { SampleNumber }
+import ./session { Fate, Marker, Session, Verdict }
+
+pub unique type Transcript { pub readonly replies: ProofOnly<List<Reply>> = proof_only([]) }
+
+pub fn Transcript.new() -> Transcript {
+  claim result.replies.is_empty()
+
+  Transcript {}
+}
+
+pub fn Transcript.send(edit self, edit connection: Connection, reply: Reply) {
+  claim before Connection.send(_, bytes) { bytes == reply.line().bytes }
+  claim Connection.send.calls.size <= 1
+  claim if succeeds {
+    Connection.send returned _ and identical(@replies, old @replies + [reply])
+  }
+
+  connection.send(reply.line())
+  @replies = proof_only(@replies + [reply])
+}
+
+pub fn Transcript.refuse(edit self, edit connection: Connection, message: Str) {
+  claim if succeeds { adds_an_error(old @replies, @replies) }
+
+  @send(edit connection, protocol.error(message))
+}
+
+pub spec fn adds_an_error(earlier: [Reply], later: [Reply]) -> Bool {
+  later.last() is some(added) and added is :error(_) and identical(later, earlier + [added])
+}
+
+// What a recorder learns from these replies about the fate of its markers.
+pub spec fn verdicts_in(replies: [Reply], plan: Plan) -> [Verdict] {
+  replies.filter_map(reply => match reply {
+    :trial(sent) => verdict_on(plan, sent.sample, sent.condition, :accepted)
+    :rejected(sent) => verdict_on(plan, sent.sample, sent.condition, :rejected)
+    :missed(sent) => verdict_on(plan, sent.sample, sent.condition, :missed)
+    else => none
+  })
+}
+
+spec fn verdict_on(plan: Plan, sample: SampleNumber, name: Name, fate: Fate) -> Verdict? {
+  condition = plan.conditions.find_where(each => each.name == name) else return none
+  Verdict { marker: Marker { sample, condition }, fate }
+}
+
+pub spec fn enoughs_in(replies: [Reply]) -> Int { replies.count(reply => reply is :enough) }
+
+// The recorder has been sent each of the session's verdicts once, in order, and no others. It has
+// been sent one `enough` if there's enough, and otherwise none.
+pub spec fn Transcript.agrees_with(self, session: Session) -> Bool {
+  verdicts_in(@replies, session.plan) == session.verdicts
+    and enoughs_in(@replies) == if session.has_enough() { 1 } else { 0 }
+}
