@@ -136,6 +136,7 @@ pub fn Session.check_block(self, first: SampleNumber, rows: [Row]) fails Refusal
 pub fn Session.add_sample(edit self, number: SampleNumber, take row: Row) {
   require number >= @recording.next and row.size == @plan.channels.size
   require not @has_answer()
+  proved require number >= @recording.next and row.size == @plan.channels.size and not @has_answer()
   claim identical(self, Session { ..old self, recording: @recording })
   claim @recording.next == number + 1 and @recording.get(number) == some(old row)
   claim @recording.history == (old @recording.history).with_entry(number, old row)
@@ -150,6 +151,24 @@ pub fn Session.add_sample(edit self, number: SampleNumber, take row: Row) {
   }
 
   @recording.add(number, row)
+}
+
+// Returns none if the marker has to be refused: its condition is unknown, it was sent before, or
+// it would pass a quota.
+pub spec fn Session.marker_to_take(self, sample: SampleNumber, name: Str) -> Marker? {
+  condition = @plan.conditions.find_where(each => each.name == name) else return none
+  marker = Marker { sample, condition }
+  is_late = sample - @plan.before < @recording.next - @plan.retain
+  must_wait = not is_late and not @has_ended and sample + @plan.after > @recording.next
+  has_room = @seen.size < max_markers and not (must_wait and @waiting.size >= max_waiting)
+  if has_room and not @seen.has(marker) { marker } else { none }
+}
+
+// Whether this session has taken the markers that `earlier` had, and just this one more.
+pub spec fn Session.has_taken(self, marker: Marker, earlier: Session) -> Bool {
+  every other: Marker {
+    @seen.has(other) == (other == marker or earlier.seen.has(other))
+  }
 }
 
 // A marker that's in time gets its answer from `next_answer`.
@@ -167,28 +186,13 @@ pub fn Session.add_marker(edit self, sample: SampleNumber, name: Str) -> Arrival
     (result is :too_late) == (sample - @plan.before < @recording.next - @plan.retain)
   }
 
-  claim match @plan.conditions.find_where(each => each.name == name) {
+  // A marker is taken once and only once, and joins those that wait unless it's missed.
+  claim match (old self).marker_to_take(sample, name) {
     none => fails
-    some(condition) => {
-      marker = Marker { sample, condition }
-      is_late = sample - @plan.before < @recording.next - @plan.retain
-      must_wait = not is_late and not @has_ended and sample + @plan.after > @recording.next
-      has_room =
-        (old @seen).size < max_markers and not (must_wait and (old @waiting).size >= max_waiting)
-
-      // A marker is taken once and only once, and joins those that wait unless it's missed.
-      succeeds == (has_room and not (old @seen).has(marker))
-        and if succeeds {
-          (every other: Marker {
-            @seen.has(other) == (other == marker or (old @seen).has(other))
-          })
-            and match result {
-              :in_time =>
-                is_permutation(@waiting, old @waiting + [marker]) and @verdicts == old @verdicts
-              :too_late => @waiting == old @waiting
-                and @verdicts == old @verdicts + [Verdict { marker, fate: :missed }]
-            }
-        }
+    some(marker) => succeeds and @has_taken(marker, old self) and match result {
+      :in_time => is_permutation(@waiting, old @waiting + [marker]) and @verdicts == old @verdicts
+      :too_late => @waiting == old @waiting
+        and @verdicts == old @verdicts + [Verdict { marker, fate: :missed }]
     }
   }
 

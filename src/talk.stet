@@ -3,9 +3,11 @@ import net
 import tasks
 import server/listener { Connection }
 import ./plan { Plan }
-import ./protocol { Marker, Ready, Request, Samples, max_line_size }
+import ./protocol { Marker, Ready, Request, Samples, is_in_nanovolts, max_line_size }
+import ./recording { Recording }
 import ./session { Answer, Session, Verdict, fate_of }
 import ./transcript { Transcript, adds_an_error, enoughs_in, verdicts_in }
+import ./volts { SentReading }
 
 // A volunteer may rest between blocks of tones, and closing the connection would lose the averages.
 const longest_pause = 1h
@@ -79,6 +81,23 @@ fn run_session(edit connection: Connection, edit sent: Transcript, edit session:
   sent.send(edit connection, :summary(protocol.status(session)))
 }
 
+// The rows are numbered from `first` on, and every other sample is as it was.
+spec fn has_added(
+  now: Recording,
+  earlier: Recording,
+  first: Int,
+  rows: [List<SentReading>],
+) -> Bool {
+  now.next == (if rows.is_empty() { earlier.next } else { first + rows.size })
+    and every number: Int {
+      if first <= number < first + rows.size {
+        now.history.get(number) is some(row) and is_in_nanovolts(row, rows[number - first])
+      } else {
+        now.history.get(number) == earlier.history.get(number)
+      }
+    }
+}
+
 fn add_samples(
   edit connection: Connection,
   edit sent: Transcript,
@@ -87,6 +106,18 @@ fn add_samples(
 ) {
   proved require is_caught_up(sent, session)
   claim if succeeds { is_caught_up(sent, session) }
+  claim identical(session.plan, old session.plan) and session.has_ended == old session.has_ended
+  claim identical(session.seen, old session.seen)
+
+  // A good block is taken whole and without complaint, and a bad one changes nothing.
+  claim if succeeds {
+    if (old session).is_good_block(samples.first, samples.rows) {
+      has_added(session.recording, old session.recording, samples.first, samples.rows)
+        and Transcript.refuse never called
+    } else {
+      identical(session, old session) and adds_an_error(old sent.replies, sent.replies)
+    }
+  }
 
   rows = samples.in_nanovolts()
   session.check_block(samples.first, rows) catch refusal {
@@ -96,6 +127,7 @@ fn add_samples(
   // A block may be longer than what's retained, so each trial is cut as soon as it's complete.
   for at, row in take rows {
     invariant is_caught_up(sent, session)
+    invariant has_added(session.recording, old session.recording, samples.first, samples.rows[..at])
 
     session.add_sample(samples.first + at, row)
     send_answers(edit connection, edit sent, edit session)
@@ -110,6 +142,16 @@ fn add_marker(
 ) {
   proved require is_caught_up(sent, session)
   claim if succeeds { is_caught_up(sent, session) }
+  claim identical(session.plan, old session.plan) and session.has_ended == old session.has_ended
+  claim identical(session.recording, old session.recording)
+
+  // A good marker is taken without complaint, and a bad one changes nothing.
+  claim if succeeds {
+    match (old session).marker_to_take(marker.sample, marker.condition) {
+      some(taken) => session.has_taken(taken, old session) and Transcript.refuse never called
+      none => identical(session, old session) and adds_an_error(old sent.replies, sent.replies)
+    }
+  }
 
   arrival = session.add_marker(marker.sample, marker.condition) catch refusal {
     return sent.refuse(edit connection, "{refusal}")
