@@ -25,8 +25,20 @@ pub const options: listener.Options = listener.Options {
 }
 
 pub fn handle_connection(edit connection: Connection) {
-  claim never uses Connection.send except [Transcript.send]
+  claim never uses network.io except [Transcript.send, Connection.read_line, Connection.skip_line]
   claim Transcript.new.calls.size <= 1
+
+  // A valid setup starts a session, which is empty and has the plan that was asked for.
+  claim before run_session(_, _, session) {
+    last read_request returned some(:setup(setup))
+      and session.plan.is_for(setup)
+      and session.seen.is_empty()
+      and session.recording.history.is_empty()
+  }
+
+  claim if succeeds {
+    run_session called or not (last read_request returned some(:setup(setup)) and setup.is_valid())
+  }
 
   var sent = Transcript()
 
@@ -48,7 +60,30 @@ spec fn is_caught_up(sent: Transcript, session: Session) -> Bool {
 }
 
 fn run_session(edit connection: Connection, edit sent: Transcript, edit session: Session) {
-  proved require is_caught_up(sent, session)
+  proved require is_caught_up(sent, session) and not session.has_ended
+  claim identical(session.plan, old session.plan)
+
+  // Samples, markers and the end come only from the recorder, and none of them is passed over.
+  claim never uses Session.add_sample except [add_samples]
+  claim never uses Session.add_marker except [add_marker]
+  claim before add_samples(_, _, _, samples) {
+    last read_request returned some(:samples(asked)) and identical(asked, samples)
+  }
+
+  claim before add_marker(_, _, _, marker) {
+    last read_request returned some(:marker(asked)) and asked == marker
+  }
+
+  claim before Session.end(_) { last read_request returned some(:end) }
+  claim before read_request(_, _) {
+    after read_request returned some(:samples(asked)) { add_samples(samples: asked) returned _ }
+  }
+
+  claim before read_request(_, _) {
+    after read_request returned some(:marker(asked)) { add_marker(marker: asked) returned _ }
+  }
+
+  claim before read_request(_, _) { read_request never returned some(:end) }
 
   // Each marker that was taken gets exactly one answer, and no other marker gets any.
   claim if succeeds {
@@ -170,6 +205,9 @@ fn send_answers(edit connection: Connection, edit sent: Transcript, edit session
   claim identical(session.plan, old session.plan)
     and identical(session.recording, old session.recording)
   claim identical(session.seen, old session.seen) and session.has_ended == old session.has_ended
+  claim before send_answer(_, _, _, answer) {
+    last Session.next_answer returned some(taken) and taken == answer
+  }
 
   while session.next_answer() is some(answer) {
     invariant sent.agrees_with(session)
@@ -185,6 +223,18 @@ fn send_answer(
   session: Session,
   answer: Answer,
 ) {
+  // It sends the answer, then the new average if there is one, and then any `enough`.
+  claim if succeeds {
+    first = (old sent.replies).size
+    is_accepted = answer.outcome is :accepted(_)
+    sent.replies.size == first + 1 + [is_accepted, answer.makes_enough].count_of(true)
+      and sent.replies[first].gives(answer, session.plan)
+      and (if is_accepted {
+        sent.replies[first + 1].gives_average(session, answer.marker.condition)
+      })
+      and (if answer.makes_enough { sent.replies.last() is some(:enough) })
+  }
+
   claim if succeeds {
     verdict = Verdict { marker: answer.marker, fate: fate_of(answer.outcome) }
     verdicts_in(sent.replies, session.plan)
@@ -211,6 +261,15 @@ fn read_request(edit connection: Connection, edit sent: Transcript) -> Request? 
       adds_an_error(old sent.replies, sent.replies)
     } else {
       identical(sent.replies, old sent.replies)
+    }
+  }
+
+  claim Connection.read_line.calls.size <= 1
+  claim before protocol.parse(parsed) { last Connection.read_line returned line and line == parsed }
+  claim if succeeds {
+    match result {
+      some(request) => last protocol.parse returned parsed and identical(parsed, request)
+      none => protocol.parse failed _ or Connection.read_line failed :too_long
     }
   }
 
