@@ -61,6 +61,7 @@ pub spec fn Criteria.is_clean(self, window: [List<Reading>], waves: [Wave]) -> B
   }
 }
 
+// Whether it's the first kind of artifact that shows, with just the channels that show it.
 pub spec fn Criteria.is_reported(
   self,
   found: Finding,
@@ -71,6 +72,8 @@ pub spec fn Criteria.is_reported(
     and found.channels.all(channel => channel < window.size)
     and every channel in 0..window.size {
       found.channels.has(channel) == @shows(found.artifact, channel, window, waves)
+        and (found.artifact is :flat or not @shows(:flat, channel, window, waves))
+        and (found.artifact is not :blink or not @shows(:jump, channel, window, waves))
     }
 }
 

@@ -26,7 +26,7 @@ pub fn judge(plan: Plan, recording: Recording, marker: SampleNumber) -> Outcome 
       and not plan.criteria.is_clean(window, trial.of(window, plan.reference, plan.before))
   }
 
-  // A rejection names just the channels that show its artifact, and at least one.
+  // A rejection names the first artifact and just the channels that show it.
   claim if result is :spoiled(finding) {
     recording.window(start, size) is some(window)
       and plan.criteria.is_reported(finding, window, trial.of(window, plan.reference, plan.before))

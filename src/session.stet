@@ -196,6 +196,12 @@ pub fn Session.add_marker(edit self, sample: SampleNumber, name: Str) -> Arrival
     }
   }
 
+  // It waits behind every marker at the same sample, so ties are answered in order of arrival.
+  claim if succeeds and result is :in_time {
+    place = (old @waiting).find_where(later => later.sample > sample) else (old @waiting).size
+    @waiting.without(place) == old @waiting
+  }
+
   condition =
     @plan.conditions.find_where(each => each.name == name) else fail Refusal.unknown_condition(name)
   marker = Marker { sample, condition }
