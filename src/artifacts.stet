@@ -1,6 +1,6 @@
 // Finds what spoils a trial: flat channels, jumps and blinks.
 import ./recording { Window }
-import ./trial { Trial, Wave }
+import ./trial { Level, Trial, Wave, max_level }
 import ./volts { Reading }
 
 // The limits are in nanovolts, and none turns a check off. Channels are given by position.
@@ -106,6 +106,7 @@ pub fn Criteria.inspect(self, window: Window, waves: Trial) -> Finding? {
 // The distance from the lowest value to the highest.
 fn swing(wave: [Int]) -> Int {
   require wave.size >= 1
+  proved require every value in wave { value.abs() <= max_level }
   claim every high in wave {
     every low in wave { high - low <= result }
   }
@@ -117,7 +118,7 @@ fn swing(wave: [Int]) -> Int {
   (wave.max() else never) - (wave.min() else never)
 }
 
-fn steps_over(wave: [Int], limit: Size) -> Bool {
+fn steps_over(wave: [Level], limit: Size) -> Bool {
   claim result == has_jump(wave, limit)
 
   for at in 1..wave.size {

@@ -1,5 +1,6 @@
 // The running average of one condition's trials.
-import ./trial { Trial, Wave, has_shape }
+import ./plan { max_markers }
+import ./trial { Trial, Wave, has_shape, max_level }
 import ./volts { mean, nearest }
 
 // It keeps exact sums and rounds only when it's read, so errors don't build up. A million trials of
@@ -9,11 +10,13 @@ pub type Average {
   pub readonly size: Size,
   pub readonly count: Size = 0,
   pub readonly trials: ProofOnly<List<Trial>> = proof_only([]),
-  sums: List<Wave>,
+  sums: List<List<Int>>,
 }
-  claim @count == @trials.size and has_shape(@sums, @channels, @size)
+  claim @count == @trials.size <= max_markers and has_shape(@sums, @channels, @size)
   claim every channel, sums in @sums {
-    every at, sum in sums { sum == total(@trials, channel, at) }
+    every at, sum in sums {
+      sum == total(@trials, channel, at) and sum.abs() <= @count * max_level
+    }
   }
 
 spec fn total(trials: [Trial], channel: Int, at: Int) -> Int {
@@ -27,7 +30,8 @@ pub fn Average.new(channels: Size, size: Size) -> Average {
 }
 
 pub fn Average.add(edit self, waves: Trial) {
-  proved require has_shape(waves, @channels, @size)
+  proved require has_shape(waves, @channels, @size) and @count < max_markers
+  claim never panics
   claim @trials == old @trials + [waves]
   claim @channels == old @channels and @size == old @size
 
@@ -46,6 +50,7 @@ pub spec fn Average.mean_at(self, channel: Int, at: Int) -> Int {
 
 pub fn Average.waves(self) -> List<Wave> {
   require @count >= 1
+  claim never panics
   claim has_shape(result, @channels, @size)
   claim every channel, wave in result {
     every at, value in wave { value == @mean_at(channel, at) }

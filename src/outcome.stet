@@ -10,6 +10,7 @@ pub fn judge(plan: Plan, recording: Recording, marker: SampleNumber) -> Outcome 
   require recording.channels == plan.channels.size
   spec start = marker - plan.before
   spec size = plan.before + plan.after
+  claim never panics
   claim (result is :incomplete) == not recording.has_all(start, size)
 
   // An accepted trial has the agreed size, and is made from the samples around its marker.

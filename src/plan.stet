@@ -51,6 +51,7 @@ pub type Plan {
     and every channel in reference { channel < channels.size }
     and criteria.fits(channels.size)
   claim @channels.all_distinct(name => name) and @conditions.all_distinct(each => each.name)
+  claim @reference.size <= @channels.size
 
 pub data BadSetup { problem: Text }
 
@@ -141,6 +142,7 @@ pub fn Plan.new(setup: Setup) -> Plan fails BadSetup {
   check_quota("the averages", conditions.size * trial_values, max_average_values)
 
   reference = positions(channels, setup.reference, "reference")
+  proof pigeonhole_in_range(reference, channel => channel, 0, channels.size)
   Plan { channels, reference, before, after, retain, conditions, criteria: setup.criteria() }
 }
 

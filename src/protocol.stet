@@ -78,6 +78,8 @@ pub spec fn Reply.gives(self, answer: Answer, plan: Plan) -> Bool {
 }
 
 pub fn answer(plan: Plan, answer: Answer) -> Reply {
+  proved require answer.fits(plan)
+  claim never panics
   claim result.gives(answer, plan)
 
   sample = answer.marker.sample

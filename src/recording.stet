@@ -94,10 +94,14 @@ pub spec fn Recording.holds(self, start: Int, size: Int, window: [List<Reading>]
 
 // Copies `size` samples from `start` on, or returns none unless they're all there.
 pub fn Recording.window(self, start: Int, size: Size) -> Window? {
+  proved require start <= max_sample_number
+  claim never panics
   claim (result is not none) == @has_all(start, size)
   claim if result is some(window) { @holds(start, size, window) }
 
   for number in start..start + size {
+    invariant @has_all(start, number - start)
+
     if @get(number) is none { return none }
   }
 

@@ -39,7 +39,7 @@ pub type Session {
   claim @averages.size == @plan.conditions.size and every average in @averages {
     average.channels == @plan.channels.size and average.size == @plan.before + @plan.after
   }
-  claim @losses.size == @plan.conditions.size
+  claim @losses.size == @plan.conditions.size and @seen.size <= max_markers
   claim every marker in @waiting { marker.condition < @plan.conditions.size }
   claim every later in 0..@waiting.size {
     every earlier in 0..later { @waiting[earlier].sample <= @waiting[later].sample }
@@ -76,6 +76,14 @@ pub type Arrival = in_time | too_late
 
 // `makes_enough` is true of the one trial that gives the last condition all that it wants.
 pub data Answer { marker: Marker, outcome: Outcome, makes_enough: Bool }
+
+// Whether the plan has the condition and the channels that the answer names.
+pub spec fn Answer.fits(self, plan: Plan) -> Bool {
+  @marker.condition < plan.conditions.size
+    and if @outcome is :spoiled(finding) {
+      every channel in finding.channels { channel < plan.channels.size }
+    }
+}
 
 // A message that's refused changes nothing.
 pub type Refusal =
@@ -135,7 +143,6 @@ pub fn Session.check_block(self, first: SampleNumber, rows: [Row]) fails Refusal
 // Take every answer that's due before you add a sample, which may push an old one out.
 pub fn Session.add_sample(edit self, number: SampleNumber, take row: Row) {
   require number >= @recording.next and row.size == @plan.channels.size
-  require not @has_answer()
   proved require number >= @recording.next and row.size == @plan.channels.size and not @has_answer()
   claim identical(self, Session { ..old self, recording: @recording })
   claim @recording.next == number + 1 and @recording.get(number) == some(old row)
@@ -246,6 +253,8 @@ pub fn Session.has_enough(self) -> Bool {
 
 // Answers the earliest marker that's due, if there is one.
 pub fn Session.next_answer(edit self) -> Answer? {
+  claim never panics
+  claim if result is some(answer) { answer.fits(@plan) }
   claim identical(self, Session {
     ..old self,
     waiting: @waiting,

@@ -28,6 +28,9 @@ pub fn handle_connection(edit connection: Connection) {
   claim never uses network.io except [Transcript.send, Connection.read_line, Connection.skip_line]
   claim Transcript.new.calls.size <= 1
 
+  // A panic would lose the session's averages, and the answers of its waiting markers.
+  claim never panics
+
   // A valid setup starts a session, which is empty and has the plan that was asked for.
   claim before run_session(_, _, session) {
     last read_request returned some(:setup(setup))
@@ -223,6 +226,8 @@ fn send_answer(
   session: Session,
   answer: Answer,
 ) {
+  proved require answer.fits(session.plan)
+
   // It sends the answer, then the new average if there is one, and then any `enough`.
   claim if succeeds {
     first = (old sent.replies).size

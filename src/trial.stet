@@ -1,11 +1,16 @@
 // Turns a window of readings into a trial: subtracts the reference, and levels each channel against
 // its samples before the marker.
+import ./plan { max_channels, max_retained_samples }
 import ./recording { Window }
 import ./volts { Reading, mean, nearest }
 
-// One channel's nanovolts over time. Each is within 40 V of zero, since it comes from readings by
-// two subtractions.
-pub type Wave = List<Int>
+// A trial's values come from readings by two subtractions, each of which may double their range.
+type Referenced = Int where -20_000_000_000 <= it <= 20_000_000_000
+pub const max_level = 40_000_000_000
+pub type Level = Int where -max_level <= it <= max_level
+
+// One channel's nanovolts over time.
+pub type Wave = List<Level>
 
 // A wave for each channel.
 pub type Trial = List<Wave>
@@ -45,6 +50,8 @@ pub fn of(window: Window, reference: [Size], before: Size) -> Trial {
   require window.size >= 1 and 1 <= before <= window[0].size
   proved require has_shape(window, window.size, window[0].size)
   proved require every channel in reference { channel < window.size }
+  proved require reference.size <= max_channels and before <= max_retained_samples
+  claim never panics
   claim has_shape(result, window.size, window[0].size)
   claim is_trial_of(result, window, reference, before)
 
@@ -53,10 +60,12 @@ pub fn of(window: Window, reference: [Size], before: Size) -> Trial {
 }
 
 // The mean of the reference channels at each sample.
-fn reference_wave(window: Window, reference: [Size]) -> Wave {
+fn reference_wave(window: Window, reference: [Size]) -> List<Reading> {
   require window.size >= 1
   proved require has_shape(window, window.size, window[0].size)
   proved require every channel in reference { channel < window.size }
+  proved require reference.size <= max_channels
+  claim never panics
   claim result.size == window[0].size
   claim every at, value in result { value == reference_at(window, reference, at) }
 
@@ -66,7 +75,7 @@ fn reference_wave(window: Window, reference: [Size]) -> Wave {
   })
 }
 
-fn referenced(readings: [Reading], reference: [Int]) -> Wave {
+fn referenced(readings: [Reading], reference: [Reading]) -> List<Referenced> {
   require readings.size == reference.size
   claim result.size == readings.size
   claim every at, value in result { value == readings[at] - reference[at] }
@@ -74,8 +83,10 @@ fn referenced(readings: [Reading], reference: [Int]) -> Wave {
   List.filled_by(readings.size, at => readings[at] - reference[at])
 }
 
-fn leveled(wave: [Int], before: Size) -> Wave {
+fn leveled(wave: [Referenced], before: Size) -> Wave {
   require 1 <= before <= wave.size
+  proved require before <= max_retained_samples
+  claim never panics
   claim result.size == wave.size
   claim every at, value in result { value - wave[at] == result[0] - wave[0] }
   claim 2 * result[..before].sum().abs() <= before
