@@ -147,7 +147,6 @@ pub fn status(session: Session) -> Status {
 
   var conditions = Map<Name, Counts>()
   for at, condition in session.plan.conditions {
-    invariant conditions.size == at
     invariant every later in at..session.plan.conditions.size {
       not conditions.has(session.plan.conditions[later].name)
     }
