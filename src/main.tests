@@ -61,6 +61,27 @@ test "a bad line later on is refused, and the session goes on" with scenarios {
   })
 }
 
+test "an unknown field is refused in every kind of message" with scenarios {
+  with_server(() => {
+    expect send(setup) == [ready]
+    for line in [samples(0, "[[1,2]]"), marker(2), `{"type":"status"}`, `{"type":"end"}`] {
+      expect gist(send(line.replace("}", `,"extra":1}`))) == ["error"]
+    }
+
+    expect send(`{"type":"status"}`)[0].starts_with(`{"type":"status","next_sample":0,"waiting":0,`)
+  })
+}
+
+test "a line may fill its limit, come in pieces, or end with CR LF" with scenarios {
+  with_server(() => {
+    expect send(setup + "\r") == [ready]
+    expect send(samples(0, "[[1,2]]").pad_end(1 << 20)) == []
+    expect exchange(`{"type":"samples","first":1,"rows":[[1,2],[3`) == []
+    expect send(".5,4]]}") == []
+    expect next_sample() == 3
+  })
+}
+
 fn samples(first: Int, rows: Str) -> Text {
   `{"type":"samples","first":` + "{first},\"rows\":{rows}}"
 }
@@ -294,6 +315,20 @@ test "a recorder that stops reading doesn't hold up another" with scenarios {
   })
 }
 
+test "a recorder that takes no replies for a minute is dropped" with scenarios {
+  with_server(() => {
+    for name in ["slow", "deaf"] {
+      expect send(setup, on: name) == [ready]
+      _ = write_bytes(name, (`{"type":"status"}` + "\n").repeat(2000), 0s)
+    }
+
+    wait(55s)
+    expect not write_bytes("slow", "", 1s).is_closed()
+    wait(10s)
+    expect write_bytes("deaf", "", 1s).is_closed()
+  })
+}
+
 test "a recorder that drops its connection in the middle of a line starts afresh" with scenarios {
   with_server(() => {
     expect send(setup) == [ready]
@@ -316,6 +351,17 @@ test "a session may pause for up to an hour, and a stranger for a minute" with s
     expect exchange("") == []
     wait(1m)
     expect exchange("") == [silent]
+  })
+}
+
+test "a line that's left unfinished for a minute ends its session" with scenarios {
+  with_server(() => {
+    expect send(setup) == [ready]
+    expect exchange(`{"type":"sta`) == []
+    wait(55s)
+    expect exchange("") == []
+    wait(5s)
+    expect exchange("") == [error("the connection was silent for too long")]
   })
 }
 
