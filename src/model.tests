@@ -392,6 +392,31 @@ test "they agree on a busy session of any shape" (shape: Shape, seed: u64) with 
   compare(script(shape, busy_steps(12, seed), seed))
 }
 
+// Generated shapes lean toward small ones, so these are drawn evenly.
+test "they agree on four channels, with each check set, usual or off" (seed: u64) with scenarios {
+  var rng = random.new(seed)
+  checks: List<Checks> = [:all, :all, :all_but_blinks, :unchecked]
+  limits: List<Limit> = [:given(1), :given(3), :usual, :off]
+  shape = Shape {
+    before: rng.below(4),
+    after: rng.below(4),
+    spare: rng.below(4),
+    channels: List.filled_by(4, _ => Role {
+      is_reference: rng.below(3) == 0,
+      checks: checks[rng.below(4)],
+    }),
+    names_blink_channels: rng.below(2) == 0,
+    names_backward: rng.below(2) == 0,
+    wanted: [rng.below(4), rng.below(4), rng.below(4)],
+    unit: Unit.all[rng.below(Unit.all.size)],
+    flat: limits[rng.below(4)],
+    jump: limits[rng.below(4)],
+    blink: limits[rng.below(4)],
+  }
+
+  compare(script(shape, busy_steps(12, seed), seed))
+}
+
 test "they agree on a long session that has every kind of reply" with scenarios {
   shape = Shape {
     before: 1,
