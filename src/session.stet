@@ -242,7 +242,13 @@ fn Session.is_due(self, marker: Marker) -> Bool {
   @has_ended or marker.sample + @plan.after <= @recording.next
 }
 
-pub fn Session.has_answer(self) -> Bool { @waiting.first() is some(marker) and @is_due(marker) }
+pub fn Session.has_answer(self) -> Bool {
+  claim result == any marker in @waiting {
+    @has_ended or marker.sample + @plan.after - 1 < @recording.next
+  }
+
+  @waiting.first() is some(marker) and @is_due(marker)
+}
 
 pub fn Session.has_enough(self) -> Bool {
   claim result
