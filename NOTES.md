@@ -22,7 +22,7 @@ The spec is a brief, so the owner should check these choices.
 - Readings and limits are rounded to the nearest nanovolt as they come in. Each mean (the reference, the baseline and an average) is rounded to the nearest nanovolt too, with a half going up.
 - A marker that repeats an earlier one's sample and condition is refused, even if that one was missed or rejected. Two conditions may share a sample.
 - Samples can't go back or be sent again. A block with any fault is refused whole, so its samples count as lost unless it's corrected before the next block.
-- Sample numbers run from 0 to 999,999,999,999,999, and a stream may start at any of them. Skipped numbers count toward `retain`. A block with no rows does nothing.
+- Sample numbers run from 0 to 999,999,999,999,999, and a stream may start at any of them. Skipped numbers count toward `retain`. A block with no rows does nothing, and gets no error even if its `first` is an old sample.
 - A window that reaches back before the stream's first sample is incomplete, unless its marker is also late enough to be missed.
 - Markers that come due together are answered in the order of their samples, and then of their arrival.
 - An unknown field is refused, and so is a blank line. So is a setup that names a channel twice in one list, or has a blink channel that's unchecked.

@@ -77,22 +77,39 @@ The fields with a default in brackets may be left out. Setting `flat`, `jump` or
 The largest session needs about 270 MB, and the server admits only as many as could all be that large (37 with 24 GiB). It runs on one core, where a minute of 256 channels at 2,048 Hz, with a trial each second, took 3 s.
 
 ## What's proved, and what's tested
-These are proved of a session's steps, for all inputs on which they return:
-- An accepted trial has exactly `before` + `after` samples on every channel. They're the ones that were added around its marker, less the reference, and leveled to within half a nanovolt.
-- A trial is accepted just when its window is all there and passes every check. A rejection for an artifact comes with just the channels that show it.
-- Only an accepted trial changes an average, and only its own condition's. An average is the mean of those trials, to the nearest nanovolt.
-- A marker that isn't refused is missed just when its window begins before the retained samples. Otherwise it waits, and is answered once, when its window has passed or the session has ended. The same marker is never taken twice.
-- Unless the recorder skips numbers, no sample that a waiting marker needs is dropped or changed, so overlapping trials each get their full window.
-- `enough` is marked on just the trial that gives every condition what it wants.
+The proofs run from each request, once it's parsed, to each reply, before it's written as JSON. They hold for any requests in any order, for as long as the connection lasts.
 
-That due answers are all taken before the next sample is added is checked on every call.
+**What comes in**
+- A first message that's a valid setup within the quotas starts a session, and nothing else does. The session has the channels, reference, lengths, conditions, limits and checked channels that were asked for.
+- No block or marker is passed over. A block is taken whole, with its rows numbered from `first`, unless a row goes back, passes the last number or has the wrong width. A marker is taken unless its condition is unknown, it was taken before, or it would pass a quota. One that isn't taken gets an error, and changes nothing.
+- A reading or a limit is within 0.501 nanovolts of the number that was parsed.
+- Nothing that a recorder sends can make its session panic, by an overflow or otherwise. That leaves out running short of memory or time.
 
-The rest is only tested: reading and writing JSON, converting microvolts, turning a setup into its channels, conditions and limits, the order of the checks, the counts of rejected and missed markers, the quotas, and the loop that feeds the session and sends its answers. src/model.tests compares the whole server with a plain model on generated sessions, src/main.tests has examples and misbehaving clients, and test/ runs the built server at its largest sizes. It hasn't been tried with a real amplifier.
+**Trials**
+- An accepted trial has exactly `before` + `after` samples on every channel. They're the ones that were sent around its marker, less the reference, and leveled to within half a nanovolt.
+- A marker is missed just when its window begins before the retained samples as it arrives. Any other marker is `incomplete` only if a sample of its window was never taken, so overlapping trials each get their full window, however the samples are split into blocks.
+- A trial with a full window is accepted just when it passes every check. Otherwise its reason is the first of `flat`, `jump` and `blink` that applies, with just the channels that show it.
+- Only an accepted trial changes an average, and only its own condition's. The average that follows each trial is the mean of those trials, to the nearest nanovolt.
+
+**Answers and counts**
+- Each marker that's taken is just one of accepted, rejected, missed or waiting, and is counted under its own condition.
+- A waiting marker is answered when its window has passed or the recorder sends `end`, and before the next request is read. The earliest sample goes first, and ties go in order of arrival.
+- No marker is answered twice, or without being taken. After `end` none waits, each has had its answer, and the last reply is a summary whose counts are those of the answers that were sent.
+- `enough` is sent once, after just the trial that gives every condition what it wants.
+
+**Where the proofs stop.** They take the operating system's reads on trust, and a reply counts as sent once the listener has it. They don't show that a connection lasts until `end`. These are only tested:
+- Reading and writing JSON, which includes a setup's defaults and the range of each field, and the wording of errors.
+- That `ready`, `status` and a second setup get the right replies, and that no stray average or error is sent.
+- That a rejection lists its channels once each and in order, and which way a baseline's half rounds.
+- That the quotas are the numbers above, and the timeouts, shutdown and memory.
+
+src/model.tests compares the whole server with a plain model, on generated setups and sessions that include mistakes. It checks every reply, and which message it follows. src/main.tests has examples and misbehaving clients, and test/ runs the built server at its largest sizes. Nothing tests the reply of a server that's full, and it hasn't been tried with a real amplifier.
 
 ## The code
 | In src/ | |
 |-|-|
 | main, talk, protocol | The listener, one connection's loop, and the messages |
+| transcript | Sends each reply, and lists them for the proofs |
 | plan | Checks a setup |
 | session | Keeps markers waiting, and decides when each is answered |
 | recording | The retained samples |
