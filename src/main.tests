@@ -1,6 +1,8 @@
 // These tests run the real main on a simulated network and clock.
 import json
+import net
 import tasks
+import server/listener
 import server/scenarios { checkpoint, send_sigterm, wait, write_bytes }
 
 fn with_server(scenario: fn()) {
@@ -373,5 +375,42 @@ test "a shutdown tells an idle recorder, and doesn't wait for it" with scenarios
     expect since.exit_codes() == [0]
     expect checkpoint().at - since.at < 1000
     expect exchange("") == [error("the server is shutting down")]
+  })
+}
+
+// Sends the lines, and reads 160 KB a second until the connection ends. The server is told to shut
+// down after `delay`.
+fn read_through_shutdown(lines: [Text], delay: Duration) -> List<Text> {
+  socket = net.connect("127.0.0.1", 8090) catch _ { panic("the server is listening") }
+  var received = List<u8>()
+  _ = tasks.all(
+    () => {
+      var connection = listener.wrap_outgoing(socket.id(), 30s)
+      loop {
+        received.append(connection.read_some(16_000) catch _ { break })
+        _ = tasks.sleep(100ms)
+      }
+    },
+    () => Net.write(socket, lines.join("\n") + "\n"),
+    () => {
+      wait(delay)
+      send_sigterm()
+    },
+  )
+
+  received.utf8_lossy().lines().map(line => copy line)
+}
+
+// A setup, and then a block that makes this many trials due at once. Each reply has 12 KB.
+fn burst(trials: Size) -> List<Text> {
+  long_setup = setup.replace(`"after":2,"retain":6`, `"after":998,"retain":2000,"flat":null`)
+  rows = List.filled(1000 + trials, "[0,0]").join(",")
+  [long_setup] + List.filled_by(trials, at => marker(2 + at)) + [samples(0, "[{rows}]")]
+}
+
+test "a shutdown in a long run of trials stops between two of them, and says why" with scenarios {
+  with_server(() => {
+    replies = read_through_shutdown(burst(100), delay: 1s)
+    expect replies.last() == error("the server is shutting down")
   })
 }
