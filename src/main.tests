@@ -414,3 +414,45 @@ test "a shutdown in a long run of trials stops between two of them, and says why
     expect replies.last() == error("the server is shutting down")
   })
 }
+
+// Each is a way to have many replies to send, without waiting for the recorder to send more.
+type Backlog = trials | late_trials | missed_markers | answers_to_end | statuses | errors
+
+fn Backlog.session(self) -> List<Text> {
+  trials = burst(40)
+  name = "n".repeat(64)
+  long_setup = setup.replace("standard", name)
+  markers = List.filled_by(8000, at => marker(at, name))
+  lines: List<Text> = match self {
+    :trials => trials
+    :late_trials => [trials[0]] + trials[1..].reversed()
+    :missed_markers => [long_setup, samples(9000, "[[0,0]]")] + markers
+    :answers_to_end => [long_setup] + markers
+    :statuses => [long_setup] + List.filled(4000, Text(`{"type":"status"}`))
+    :errors => [setup] + markers
+  }
+
+  lines + [`{"type":"end"}`]
+}
+
+test "whenever a shutdown comes, a recorder gets whole answers and then a summary or the reason"
+    with scenarios {
+  lines = each(Backlog.all).session()
+  with_server(() => {
+    whole = read_through_shutdown(lines, delay: 20s)
+    expect gist(whole.last_items(1)) == ["summary"]
+    for delay in [50ms, 720ms, 1.5s] {
+      scenarios.start([])
+      replies = read_through_shutdown(lines, delay)
+      cut = replies.size - 1
+      expect replies[cut] == error("the server is shutting down")
+      expect replies[..cut] == whole[..cut]
+      expect not whole[cut].starts_with(`{"type":"average"`)
+    }
+
+    // One that's nearly done is allowed to finish.
+    scenarios.start([])
+    time_to_read = 100ms * (whole.sum(line => line.size + 1) / 16_000)
+    expect read_through_shutdown(lines, delay: time_to_read - 1.5s) == whole
+  })
+}
