@@ -29,3 +29,4 @@ The spec is a brief, so the owner should check these choices.
 - An unchecked channel still counts in the reference, if `reference` names it.
 - A connection may be silent for a minute before its setup or in the middle of a line, and for an hour between messages. One that takes none of its replies for a minute is dropped.
 - If a connection closes without `end`, or the server shuts down, its waiting markers get no answer.
+- In a shutdown, a recorder that's behind gets 2 more seconds of replies, and then the error, which never parts a trial from its average. If it can't take those by about 3.4 s after the signal, its connection is reset.

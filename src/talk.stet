@@ -17,7 +17,7 @@ const longest_pause = 1h
 const session_memory = 320 << 20
 
 pub const options: listener.Options = listener.Options {
-  shutdown_timeout: 4s,
+  shutdown_timeout: transcript.shutdown_grace + 2s,
   read_timeout: 60s,
   files_per_connection: 0,
   memory_per_connection: session_memory,
@@ -216,7 +216,10 @@ fn send_answers(edit connection: Connection, edit sent: Transcript, edit session
     invariant sent.agrees_with(session)
 
     send_answer(edit connection, edit sent, session, answer)
-    if not tasks.yield_now() { fail listener.EndReason.aborted }
+    if not tasks.yield_now() {
+      connection.mark_idle()
+      fail listener.EndReason.draining
+    }
   }
 }
 
