@@ -456,3 +456,10 @@ test "whenever a shutdown comes, a recorder gets whole answers and then a summar
     expect read_through_shutdown(lines, delay: time_to_read - 1.5s) == whole
   })
 }
+
+test "a setup can't look for blinks only on its lone reference, which is all zeros" with scenarios {
+  with_server(() => {
+    expect send(setup.replace(`"retain"`, `"blink_channels":["M1"],"retain"`))
+      == [error("blinks can't show on M1 alone, since it's the only reference")]
+  })
+}
