@@ -43,7 +43,7 @@ Keep reading while you send, since the server waits for a recorder that doesn't 
 | `jump` (50) | A channel jumps if two neighboring samples of the trial differ by more than this |
 | `blink` (150) | A channel shows a blink if its highest and lowest values in the trial differ by more than this |
 | `unchecked` (`[]`) | Channels that never cause a rejection, such as an electrode that's known to be bad, or the amplifier's own reference, which reads zero. They're still cut and averaged |
-| `blink_channels` (all that are checked) | Where to look for blinks |
+| `blink_channels` (all that are checked) | Where to look for blinks, once the reference is subtracted. A lone reference is all zeros by then, so it can't be the only one named |
 
 The fields with a default in brackets may be left out. Setting `flat`, `jump` or `blink` to `null` turns that check off.
 

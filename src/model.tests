@@ -330,6 +330,15 @@ fn Shape.noise(self, edit rng: random.Rng, rows: Size) -> List<List<Int>> {
 // A whole session: each line that the recorder sends, with the replies that it should get.
 fn script(shape: Shape, steps: [Step], seed: u64) -> List<Exchange> {
   var rng = random.new(seed), model = Model(shape)
+  watched = model.channels_where(role => role.checks is :all)
+  if shape.names_blink_channels
+      and shape.blink is not :off
+      and watched == model.channels_where(role => role.is_reference)
+      and watched is [only] {
+    model.refuse("blinks can't show on {channel_names[only]} alone, since it's the only reference")
+    return [Exchange { line: model.setup(), replies: model.replies }]
+  }
+
   ready = message("ready", "\"trial_size\":{model.before + model.after}")
   var exchanges: List<Exchange> = [Exchange { line: model.setup(), replies: [ready] }]
   for step in steps {

@@ -72,7 +72,9 @@ pub spec fn Setup.is_within_quotas(self) -> Bool {
 pub spec fn Setup.has_valid_checks(self) -> Bool {
   is_choice_of(@unchecked, @channels)
     and if @blink_channels is some(names) {
-      is_choice_of(names, @channels) and every name in names { not @unchecked.has(name) }
+      is_choice_of(names, @channels)
+        and (@blink is none or names.size != 1 or names != @reference)
+        and every name in names { not @unchecked.has(name) }
     }
 }
 
@@ -159,6 +161,10 @@ fn Setup.criteria(self) -> Criteria fails BadSetup {
   }
 
   if blink_channels.any(at => unchecked.has(at)) { refuse("a blink channel can't be unchecked") }
+  if @blink is not none and @blink_channels == some(@reference) and @reference is [name] {
+    refuse("blinks can't show on {name} alone, since it's the only reference")
+  }
+
   Criteria { flat: limit(@flat), jump: limit(@jump), blink: limit(@blink), checked, blink_channels }
 }
 

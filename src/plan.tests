@@ -49,6 +49,14 @@ test "every channel is checked for everything, unless the setup says otherwise" 
     == "a blink channel can't be unchecked"
 }
 
+test "a blink channel may be in the reference, if a blink could still show or none is looked for" {
+  lone = Setup { ..setup(3, 1, 2), reference: ["n1"], blink_channels: ["n1"] }
+  expect problem(lone) == "blinks can't show on n1 alone, since it's the only reference"
+  expect problem(Setup { ..lone, blink: none }) == ""
+  expect problem(Setup { ..lone, reference: ["n1", "n2"] }) == ""
+  expect problem(Setup { ..lone, blink_channels: ["n1", "n2"] }) == ""
+}
+
 test "the retained samples must hold a whole trial" {
   expect problem(setup(1, 4, 5)) == ""
   expect problem(setup(1, 4, 4)) == "retain must be at least before + after"
