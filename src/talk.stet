@@ -28,10 +28,18 @@ pub fn handle_connection(edit connection: Connection) {
   claim never uses network.io except [Transcript.send, Connection.read_line, Connection.skip_line]
   claim Transcript.new.calls.size <= 1
 
+  // Only `read_request` takes input, so nothing else can lose a line.
+  claim never uses Connection.read_line except [read_request]
+  claim never uses Connection.skip_line except [read_request]
+  claim never uses Connection.skip except [Connection.read_line, Connection.skip_line]
+
   // A panic would lose the session's averages, and the answers of its waiting markers.
   claim never panics
 
-  // A valid setup starts a session, which is empty and has the plan that was asked for.
+  // A valid setup on the first line starts a session, which is empty and has the plan that was
+  // asked for.
+  claim read_request called
+  claim before run_session(_, _, _) { read_request.calls.size == 1 }
   claim before run_session(_, _, session) {
     last read_request returned some(:setup(setup))
       and session.plan.is_for(setup)
@@ -272,7 +280,8 @@ fn read_request(edit connection: Connection, edit sent: Transcript) -> Request? 
     }
   }
 
-  claim Connection.read_line.calls.size <= 1
+  claim Connection.read_line.calls.size <= 1 and Connection.skip_line.calls.size <= 1
+  claim before Connection.skip_line(_) { Connection.read_line failed :too_long }
   claim before protocol.parse(parsed) { last Connection.read_line returned line and line == parsed }
   claim if succeeds {
     match result {
