@@ -106,6 +106,8 @@ pub spec fn Reply.gives_average(self, session: Session, condition: Int) -> Bool 
 }
 
 pub fn average(session: Session, condition: Size) -> Reply {
+  proved require session.has_average(condition)
+  claim never panics
   claim result.gives_average(session, condition)
 
   running = session.averages[condition]

@@ -250,6 +250,10 @@ pub fn Session.has_answer(self) -> Bool {
   @waiting.first() is some(marker) and @is_due(marker)
 }
 
+pub spec fn Session.has_average(self, condition: Int) -> Bool {
+  @averages.get(condition) is some(average) and average.count >= 1
+}
+
 pub fn Session.has_enough(self) -> Bool {
   claim result
     == every at, condition in @plan.conditions { @averages[at].trials.size >= condition.wanted }

@@ -47,6 +47,10 @@ pub fn handle_connection(edit connection: Connection) {
       and session.recording.history.is_empty()
   }
 
+  claim before run_session(_, sent, session) {
+    sent.replies is [:ready(ready)] and ready.trial_size == session.plan.before + session.plan.after
+  }
+
   claim if succeeds {
     run_session called or not (last read_request returned some(:setup(setup)) and setup.is_valid())
   }
@@ -96,6 +100,15 @@ fn run_session(edit connection: Connection, edit sent: Transcript, edit session:
 
   claim before read_request(_, _) { read_request never returned some(:end) }
 
+  // A status is answered, and a second setup is refused.
+  claim before read_request(_, _) {
+    after read_request returned some(:status) { send_status returned _ }
+  }
+
+  claim before read_request(_, _) {
+    after read_request returned some(:setup(_)) { Transcript.refuse returned _ }
+  }
+
   // Each marker that was taken gets exactly one answer, and no other marker gets any.
   claim if succeeds {
     every marker: session.Marker {
@@ -117,7 +130,7 @@ fn run_session(edit connection: Connection, edit sent: Transcript, edit session:
       :setup(_) => sent.refuse(edit connection, "the session is already set up")
       :samples(samples) => add_samples(edit connection, edit sent, edit session, samples)
       :marker(marker) => add_marker(edit connection, edit sent, edit session, marker)
-      :status => sent.send(edit connection, :status(protocol.status(session)))
+      :status => send_status(edit connection, edit sent, session)
       :end => break
     }
   }
@@ -125,6 +138,17 @@ fn run_session(edit connection: Connection, edit sent: Transcript, edit session:
   session.end()
   send_answers(edit connection, edit sent, edit session)
   sent.send(edit connection, :summary(protocol.status(session)))
+}
+
+fn send_status(edit connection: Connection, edit sent: Transcript, session: Session) {
+  proved require sent.agrees_with(session)
+  claim if succeeds {
+    sent.agrees_with(session)
+      and sent.replies.last() is some(:status(status))
+      and status.describes(session)
+  }
+
+  sent.send(edit connection, :status(protocol.status(session)))
 }
 
 // The rows are numbered from `first` on, and every other sample is as it was.
@@ -238,6 +262,7 @@ fn send_answer(
   answer: Answer,
 ) {
   proved require answer.fits(session.plan)
+  proved require if answer.outcome is :accepted(_) { session.has_average(answer.marker.condition) }
 
   // It sends the answer, then the new average if there is one, and then any `enough`.
   claim if succeeds {

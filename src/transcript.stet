@@ -21,6 +21,8 @@ pub fn Transcript.new() -> Transcript {
 }
 
 pub fn Transcript.send(edit self, edit connection: Connection, reply: Reply) {
+  // Each trial is followed by its own average, so this leaves no room for a stray one.
+  proved require if reply is :average(_) { @replies.last() is some(:trial(_)) }
   claim before Connection.send(_, bytes) { bytes == reply.line().bytes }
   claim Connection.send.calls.size <= 1
   claim if succeeds {
