@@ -3,18 +3,22 @@
 ## Open questions about the spec
 The spec is a brief, so the owner should check these choices.
 
-- **What counts as a blink, a jump or a flat channel?** A blink is a large swing from a channel's lowest value to its highest, a jump is a large step between two neighboring samples, and a flat channel hardly moves in the whole window. The recorder sets the three limits. A channel that's flat for only part of a window isn't rejected as flat.
+- **What counts as a blink, a jump or a flat channel?** A blink is a large swing from a channel's lowest value to its highest, a jump is a large step between two neighboring samples, and a flat channel hardly moves in the whole window. The recorder sets the three limits.
+- **Is an electrode that dies partway through a window flat?** No. Unless it jumps as it dies, the trial is accepted, even if the channel is dead for the whole response. The alternative is to reject any flat stretch, whose length the recorder would have to set.
+- **Is a large, slow swing outside `blink_channels` rejected?** No, whatever its size. So once that list is narrowed, a loose electrode that drifts elsewhere joins the average. So does a blink that cancels on the blink channels because they're also the reference. The alternative is a second limit on swings, for every checked channel.
+- **Should one unreadable value cost its whole block?** It does. A NaN, a `null` or a reading over 10 V gets the block refused, even on an unchecked channel. The alternative is to lose only that row, or to allow gaps in unchecked channels.
+- **How far may samples skip ahead?** Any distance. So after one block whose `first` is far too large, the real samples are refused and their markers are missed, and the recorder has to start a new session. The alternative is a limit on gaps.
 - **Is flatness judged after the reference is subtracted?** No, before. Afterward a dead electrode would carry the reference's signal and look alive, and a healthy reference would be all zeros.
 - **Does a condition stop at "enough"?** No. Later trials still join its average, until the recorder ends the session.
-- **Does a session outlive its connection?** No. Nothing is saved or shared, so each running average is sent as soon as it changes.
-- **Who may connect?** Anyone who can reach the address. There's no sign-in or encryption, and a client sees only what it sent itself.
+- **Does a session outlive its connection?** No. Nothing is saved or shared, so each running average is sent as soon as it changes. Only `end` gets a summary and answers for the waiting markers, though a shutdown or a timeout could send those too.
+- **Who may connect?** Anyone who can reach the address. There's no sign-in or encryption, and a client sees only what it sent itself. One machine on a private network can take every place with tiny sessions, and keep each by a line an hour.
 
 ## Rules that must always hold
 1. Every accepted trial has exactly the agreed number of samples on every channel, aligned to its marker.
 2. A rejected or missed trial never affects an average. An average is the mean of its own condition's accepted trials, each counted once.
 3. A marker that's too late for the retained samples is reported as missed, and no other marker is.
 4. Overlapping trials each get their full window, however the recorder splits its samples into messages.
-5. A trial with a blink, a jump, a flat channel or a lost sample is never accepted, and a clean one is never rejected.
+5. A trial with a lost sample, or with a blink, a jump or a flat channel where the setup looks for one, is never accepted, and a clean one is never rejected.
 6. Every marker gets exactly one answer, if the recorder ends its session.
 7. "Enough" is said once, as soon as every condition has the trials that it wants, and never before.
 
@@ -26,7 +30,9 @@ The spec is a brief, so the owner should check these choices.
 - A window that reaches back before the stream's first sample is incomplete, unless its marker is also late enough to be missed.
 - Markers that come due together are answered in the order of their samples, and then of their arrival.
 - An unknown field is refused, and so is a blank line. So is a setup that names a channel twice in one list, or has a blink channel that's unchecked.
-- An unchecked channel still counts in the reference, if `reference` names it.
+- A jump or a blink on a lone reference is reported on the other channels, and not on the reference.
+- Sample numbers and counts are written as plain digits, so `2.0` and `1e3` are refused.
+- A line counts only once its line feed has come, even if it's the last one, such as `end`.
 - A connection may be silent for a minute before its setup or in the middle of a line, and for an hour between messages. One that takes none of its replies for a minute is dropped.
 - If a connection closes without `end`, or the server shuts down, its waiting markers get no answer.
 - In a shutdown, a recorder that's behind gets 2 more seconds of replies, and then the error, which never parts a trial from its average. If it can't take those by about 3.4 s after the signal, its connection is reset.

@@ -42,12 +42,12 @@ Keep reading while you send, since the server waits for a recorder that doesn't 
 | `flat` (0.5) | A channel is flat if its highest and lowest readings in the window differ by less than this, before the reference is subtracted |
 | `jump` (50) | A channel jumps if two neighboring samples of the trial differ by more than this |
 | `blink` (150) | A channel shows a blink if its highest and lowest values in the trial differ by more than this |
-| `unchecked` (`[]`) | Channels that never cause a rejection, such as an electrode that's known to be bad, or the amplifier's own reference, which reads zero. They're still cut and averaged |
+| `unchecked` (`[]`) | Channels that no check looks at, such as an electrode that's known to be bad, or the amplifier's own reference, which reads zero. They're still cut and averaged. Leave a bad one out of `reference` too, or its faults reach every channel |
 | `blink_channels` (all that are checked) | Where to look for blinks, once the reference is subtracted. A lone reference is all zeros by then, so it can't be the only one named |
 
 The fields with a default in brackets may be left out. Setting `flat`, `jump` or `blink` to `null` turns that check off.
 
-**`samples`** has a row for each sample from number `first` on, with a reading for each channel. If the recorder loses samples, it skips their numbers.
+**`samples`** has a row for each sample from number `first` on, with a reading for each channel. If the recorder loses samples, it skips their numbers, since a reading can't be `null` or NaN.
 
 **`marker`** gives a stimulus's sample number and condition. Markers may come in any order, before or after their samples.
 
@@ -74,13 +74,13 @@ The fields with a default in brackets may be left out. Setting `flat`, `jump` or
 | Channels × `retain`, and channels × trial size × conditions | 8,000,000 each |
 | Markers in a session, and those waiting for samples | 1,000,000 and 10,000 |
 
-The largest session needs about 270 MB, and the server admits only as many as could all be that large (37 with 24 GiB). It runs on one core, where a minute of 256 channels at 2,048 Hz, with a trial each second, took 3 s.
+The largest session needs about 270 MB, and the server admits only as many as could all be that large (37 with 24 GiB). But it always admits one, so give it at least 400 MB, or a large session may be cut off without an error. It runs on one core, where a minute of 256 channels at 2,048 Hz, with a trial each second, took 3 s.
 
 ## What's proved, and what's tested
 The proofs run from each request, once it's parsed, to each reply, before it's written as JSON. They hold for any requests in any order, for as long as the connection lasts.
 
 **What comes in**
-- A first message that's a valid setup within the quotas starts a session, and nothing else does. The session has the channels, reference, lengths, conditions, limits and checked channels that were asked for.
+- A first message that's a valid setup within the quotas starts a session, and nothing else does. The session has the channels, reference, lengths, conditions, limits and checked channels that were asked for. Its first reply is `ready`, with the right trial size, and a second setup gets an error.
 - No block or marker is passed over. A block is taken whole, with its rows numbered from `first`, unless a row goes back, passes the last number or has the wrong width. A marker is taken unless its condition is unknown, it was taken before, or it would pass a quota. One that isn't taken gets an error, and changes nothing.
 - A reading or a limit is within 0.501 nanovolts of the number that was parsed.
 - Nothing that a recorder sends can make its session panic, by an overflow or otherwise. That leaves out running short of memory or time.
@@ -89,21 +89,22 @@ The proofs run from each request, once it's parsed, to each reply, before it's w
 - An accepted trial has exactly `before` + `after` samples on every channel. They're the ones that were sent around its marker, less the reference, and leveled to within half a nanovolt.
 - A marker is missed just when its window begins before the retained samples as it arrives. Any other marker is `incomplete` only if a sample of its window was never taken, so overlapping trials each get their full window, however the samples are split into blocks.
 - A trial with a full window is accepted just when it passes every check. Otherwise its reason is the first of `flat`, `jump` and `blink` that applies, with just the channels that show it.
-- Only an accepted trial changes an average, and only its own condition's. The average that follows each trial is the mean of those trials, to the nearest nanovolt.
+- Only an accepted trial changes an average, and only its own condition's. The average that follows each trial is the mean of those trials, to the nearest nanovolt, and no other average is sent.
 
 **Answers and counts**
 - Each marker that's taken is just one of accepted, rejected, missed or waiting, and is counted under its own condition.
 - A waiting marker is answered when its window has passed or the recorder sends `end`, and before the next request is read. The earliest sample goes first, and ties go in order of arrival.
 - No marker is answered twice, or without being taken. After `end` none waits, each has had its answer, and the last reply is a summary whose counts are those of the answers that were sent.
+- Each `status` is answered with the counts so far.
 - `enough` is sent once, after just the trial that gives every condition what it wants.
 
 **Where the proofs stop.** They take the operating system's reads on trust, and a reply counts as sent once the listener has it. They don't show that a connection lasts until `end`. These are only tested:
 - Reading and writing JSON, which includes a setup's defaults and the range of each field, and the wording of errors.
-- That `ready`, `status` and a second setup get the right replies, and that no stray average or error is sent.
+- That no stray `ready`, `status`, `summary` or `error` is sent.
 - That a rejection lists its channels once each and in order, and which way a baseline's half rounds.
 - That the quotas are the numbers above, and the timeouts, shutdown and memory.
 
-src/model.tests compares the whole server with a plain model, on generated setups and sessions that include mistakes. It checks every reply, and which message it follows. src/main.tests has examples and misbehaving clients, and test/ runs the built server at its largest sizes. Nothing tests the reply of a server that's full, and it hasn't been tried with a real amplifier.
+src/model.tests compares the whole server with a plain model, on generated setups and sessions that include mistakes. It checks every reply, and which message it follows. src/main.tests has examples and misbehaving clients, and test/ runs the built server at its largest sizes and when it's full. It hasn't been tried with a real amplifier.
 
 ## The code
 | In src/ | |
