@@ -196,6 +196,7 @@ fn add_samples(
 
   // A block may be longer than what's retained, so each trial is cut as soon as it's complete.
   for at, row in take rows {
+    // No answer is due when a row is added, so the row can't push out a sample that one needs.
     invariant is_caught_up(sent, session)
     invariant has_added(session.recording, old session.recording, samples.first, samples.rows[..at])
 
