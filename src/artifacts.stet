@@ -6,6 +6,7 @@ import ./volts { Reading }
 // The limits are in nanovolts, and none turns a check off. Channels are given by position.
 pub data Criteria {
   flat: Size?,
+  flat_samples: Size,  // how many samples in a row make a flat stretch
   jump: Size?,
   blink: Size?,
   checked: List<Size>,         // where to look for flatness and jumps

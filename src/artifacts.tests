@@ -1,5 +1,6 @@
 const criteria: Criteria = Criteria {
   flat: 2,
+  flat_samples: 4,
   jump: 10,
   blink: 25,
   checked: [0, 1],

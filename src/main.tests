@@ -463,3 +463,38 @@ test "a setup can't look for blinks only on its lone reference, which is all zer
       == [error("blinks can't show on M1 alone, since it's the only reference")]
   })
 }
+
+// A setup that retains one trial, with any other fields. It has no reference unless they give one.
+fn setup_of(channels: [Text], before: Size, after: Size, fields: [Text] = []) -> Text {
+  var all: List<Text> = [
+    `"type":"setup","conditions":{"standard":2}`,
+    "\"channels\":{json.encode(copy channels)}",
+    "\"before\":{before},\"after\":{after},\"retain\":{before + after}",
+  ]
+
+  if not fields.any(field => field.starts_with(`"reference"`)) { all.push(`"reference":[]`) }
+  "\{{(all + fields).join(",")}}"
+}
+
+test "flat_samples is a whole number from 2 to the trial size, even if flat is off" with scenarios {
+  flat: Text = each(`"flat":0.5`, `"flat":null`)
+  with_server(() => {
+    for count in ["2", "6"] {
+      expect send(setup_of(["Cz"], 2, 4, [flat, `"flat_samples":` + count]), on: count)
+        == [`{"type":"ready","trial_size":6}`]
+    }
+
+    for count in ["1", "7", "0", "-3", "1000001", "null"] {
+      expect last_words(setup_of(["Cz"], 2, 4, [flat, `"flat_samples":` + count]))
+        == error("flat_samples must be 2 to the trial size, which is 6")
+    }
+
+    for count in ["2.5", `"3"`, "true", "[3]", "[]"] {
+      expect last_words(setup_of(["Cz"], 2, 4, [flat, `"flat_samples":` + count]))
+        == error(`"flat_samples": must be a whole number`)
+    }
+
+    expect last_words(setup_of(["Cz"], 2, 4, [flat, `"flat_samples":3.0`]))
+      == error(`"flat_samples": must be a whole number, without a point`)
+  })
+}

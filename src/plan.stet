@@ -27,6 +27,7 @@ pub data Setup is Json {
   retain: SampleCount,
   conditions: Map<Name, TrialCount>,
   flat: SentLimit? = 0.5,
+  flat_samples: Int?? = none,  // none if it's left out, and some(none) if it's null
   jump: SentLimit? = 50.0,
   blink: SentLimit? = 150.0,
   unchecked: List<Name> = [],
@@ -50,6 +51,7 @@ pub type Plan {
     and before + after <= retain
     and every channel in reference { channel < channels.size }
     and criteria.fits(channels.size)
+    and 2 <= criteria.flat_samples <= before + after
   claim @channels.all_distinct(name => name) and @conditions.all_distinct(each => each.name)
   claim @reference.size <= @channels.size
 
@@ -71,6 +73,7 @@ pub spec fn Setup.is_within_quotas(self) -> Bool {
 
 pub spec fn Setup.has_valid_checks(self) -> Bool {
   is_choice_of(@unchecked, @channels)
+    and (if @flat_samples is some(sent) { sent is some(count) and 2 <= count <= @before + @after })
     and if @blink_channels is some(names) {
       is_choice_of(names, @channels)
         and (@blink is none or names.size != 1 or names != @reference)
@@ -89,6 +92,7 @@ pub spec fn Setup.is_valid(self) -> Bool {
 // Whether the criteria have this setup's limits, and look at just the channels that it says.
 pub spec fn Setup.asks_for(self, criteria: Criteria) -> Bool {
   is_same_limit(criteria.flat, @flat)
+    and criteria.flat_samples == @flat_samples_asked()
     and is_same_limit(criteria.jump, @jump)
     and is_same_limit(criteria.blink, @blink)
     and every at, name in @channels {
@@ -98,6 +102,12 @@ pub spec fn Setup.asks_for(self, criteria: Criteria) -> Bool {
           none => not @unchecked.has(name)
         }
     }
+}
+
+pub spec fn Setup.flat_samples_asked(self) -> Int {
+  if @flat_samples is some(some(count)) { return count }
+  size = @before + @after
+  if size < 20 { size } else if size <= 40 { 20 } else { size - size / 2 }
 }
 
 pub spec fn is_same_limit(limit: Size?, sent: SentLimit?) -> Bool {
@@ -165,7 +175,22 @@ fn Setup.criteria(self) -> Criteria fails BadSetup {
     refuse("blinks can't show on {name} alone, since it's the only reference")
   }
 
-  Criteria { flat: limit(@flat), jump: limit(@jump), blink: limit(@blink), checked, blink_channels }
+  Criteria {
+    flat: limit(@flat),
+    flat_samples: stretch_size(@flat_samples, @before + @after),
+    jump: limit(@jump),
+    blink: limit(@blink),
+    checked,
+    blink_channels,
+  }
+}
+
+fn stretch_size(flat_samples: Int??, trial_size: Size) -> Size fails BadSetup {
+  match flat_samples {
+    none => min(max(trial_size.ceil_div(2), 20), trial_size)
+    some(some(count)) if 2 <= count <= trial_size => count
+    some(_) => refuse("flat_samples must be 2 to the trial size, which is {trial_size}")
+  }
 }
 
 fn limit(microvolts: SentLimit?) -> Size? { Size(volts.to_nanovolts(try microvolts)) }

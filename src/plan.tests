@@ -36,6 +36,7 @@ test "every channel is checked for everything, unless the setup says otherwise" 
   plain = setup(3, 1, 2)
   expect Plan(plain).criteria == Criteria {
     flat: 500,
+    flat_samples: 2,
     jump: 50_000,
     blink: 150_000,
     checked: [0, 1, 2],
@@ -44,9 +45,24 @@ test "every channel is checked for everything, unless the setup says otherwise" 
 
   expect Plan(Setup { ..plain, unchecked: ["n1"] }).criteria.blink_channels == [0, 2]
   expect Plan(Setup { ..plain, unchecked: ["n1"], blink_channels: ["n2"], jump: none }).criteria
-    == Criteria { flat: 500, jump: none, blink: 150_000, checked: [0, 2], blink_channels: [2] }
+    == Criteria { ..Plan(plain).criteria, jump: none, checked: [0, 2], blink_channels: [2] }
   expect problem(Setup { ..plain, unchecked: ["n1"], blink_channels: ["n1"] })
     == "a blink channel can't be unchecked"
+}
+
+fn usual_stretch(trial_size: SampleCount) -> Size {
+  Plan(setup(1, trial_size - 1, trial_size)).criteria.flat_samples
+}
+
+test usual_stretch {
+  2         => 2
+  19        => 19
+  20        => 20
+  21        => 20
+  40        => 20
+  41        => 21
+  175       => 88
+  1_000_000 => 500_000
 }
 
 test "a blink channel may be in the reference, if a blink could still show or none is looked for" {
