@@ -498,3 +498,51 @@ test "flat_samples is a whole number from 2 to the trial size, even if flat is o
       == error(`"flat_samples": must be a whole number, without a point`)
   })
 }
+
+// Plays a session with one trial, whose readings are given by channel. Returns the marker's answer,
+// which is its reason and channels, or else its values.
+fn answer_to(setup_line: Str, window: [List<F64>]) -> Text {
+  rows = List.filled_by(window[0].size, at => window.map(readings => readings[at]))
+  before = json.parse(setup_line).at("before").int()
+  replies = send("{setup_line}\n{samples(0, json.encode(rows))}\n{marker(before)}")
+  scenarios.close("recorder")
+  answer = json.parse(replies[1])
+  match answer.at("reason").as_text() {
+    some(reason) => "{reason} on {answer.at("channels").decode<List<Text>>().join(", ")}"
+    none => "accepted {answer.at("values").json()}"
+  }
+}
+
+fn live(size: Size) -> List<F64> { List.filled_by(size, at => F64(3 * (at % 2))) }
+
+fn stuck(size: Size, first: Size, last: Size) -> List<F64> {
+  var readings = live(size)
+  for at in first..=last { readings[at] = 1.0 }
+  readings
+}
+
+test "an electrode that's dead for half of a long window is flat" with scenarios {
+  with_server(() => {
+    long = setup_of(["Cz"], 25, 150)
+    expect answer_to(long, [stuck(175, 5, 174)]) == "flat on Cz"
+    expect answer_to(long, [stuck(175, 40, 127)]) == "flat on Cz"
+    expect answer_to(long, [stuck(175, 40, 126)]).starts_with("accepted")
+  })
+}
+
+test "in a short window, it has to be dead for 20 samples" with scenarios {
+  with_server(() => {
+    short = setup_of(["Cz"], 5, 25)
+    expect answer_to(short, [stuck(30, 0, 19)]) == "flat on Cz"
+    expect answer_to(short, [stuck(30, 0, 18)]).starts_with("accepted")
+  })
+}
+
+test "flat_samples sets how long a flat stretch is" with scenarios {
+  with_server(() => {
+    strict = setup_of(["Cz"], 2, 4, [`"flat_samples":3`])
+    expect answer_to(strict, [[0.0, 2.0, 5.0, 5.2, 5.499, 9.0]]) == "flat on Cz"
+    expect answer_to(strict, [[0.0, 2.0, 5.0, 5.2, 5.5, 9.0]])
+      == "accepted [[-1.000,1.000,4.000,4.200,4.500,8.000]]"
+  })
+}
