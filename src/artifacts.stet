@@ -28,6 +28,10 @@ spec fn is_flat(readings: [Reading], limit: Size?) -> Bool {
   }
 }
 
+spec fn has_flat_stretch(readings: [Reading], size: Size, limit: Size?) -> Bool {
+  any start in 0..readings.size - size + 1 { is_flat(readings[start..start + size], limit) }
+}
+
 spec fn has_jump(wave: [Int], limit: Size?) -> Bool {
   limit is some(most) and any at in 1..wave.size { (wave[at] - wave[at - 1]).abs() > most }
 }
@@ -48,7 +52,7 @@ pub spec fn Criteria.shows(
   waves: [Wave],
 ) -> Bool {
   0 <= channel < min(window.size, waves.size) and match artifact {
-    :flat => @checked.has(channel) and is_flat(window[channel], @flat)
+    :flat => @checked.has(channel) and has_flat_stretch(window[channel], @flat_samples, @flat)
     :jump => @checked.has(channel) and has_jump(waves[channel], @jump)
     :blink => @blink_channels.has(channel) and has_blink(waves[channel], @blink)
   }
@@ -81,7 +85,7 @@ pub spec fn Criteria.is_reported(
 // Returns the first kind of artifact that the trial has, with every channel that shows it.
 pub fn Criteria.inspect(self, window: Window, waves: Trial) -> Finding? {
   require @fits(window.size) and waves.size == window.size
-  proved require every readings in window { readings.size >= 1 }
+  proved require every readings in window { 2 <= @flat_samples <= readings.size }
   proved require every wave in waves { wave.size >= 1 }
   claim (result is none) == @is_clean(window, waves)
   claim if result is some(found) { @is_reported(found, window, waves) }

@@ -18,6 +18,7 @@ type Shape {
   wanted: List<Few>,
   unit: Unit,
   flat: Limit,
+  stretch: Stretch,
   jump: Limit,
   blink: Limit,
 } where 1 <= channels.size <= 4 and 1 <= wanted.size <= 3
@@ -25,6 +26,7 @@ type Shape {
 type Role { is_reference: Bool, checks: Checks }
 type Checks = all | all_but_blinks | unchecked
 type Limit = given(Few) | usual | off
+type Stretch = short(Few) | whole | usual
 
 // A reading is up to four of these either way. The middle three land on the usual limits.
 table Unit   | nanovolts: Int {
@@ -67,6 +69,7 @@ type Model {
   retain: Int,
   wanted: List<Int>,
   flat: Int?,
+  flat_samples: Int,
   jump: Int?,
   blink: Int?,
   samples: Map<Int, List<Int>> = Map(),
@@ -92,13 +95,18 @@ fn Limit.nanovolts(self, unit: Unit, least: Int, usual: Int) -> Int? {
 }
 
 fn Model.new(shape: Shape) -> Model {
+  size = shape.before + shape.after + 2
   Model {
     shape,
     before: shape.before + 1,
     after: shape.after + 1,
-    retain: shape.before + shape.after + 2 + shape.spare,
+    retain: size + shape.spare,
     wanted: shape.wanted.map(more => more + 1),
     flat: shape.flat.nanovolts(shape.unit, 0, usual: 500),
+    flat_samples: match shape.stretch {
+      :short(more) => min(2 + more, size)
+      :whole | :usual => size  // These trials all have fewer than 20 samples.
+    },
     jump: shape.jump.nanovolts(shape.unit, 6, usual: 50_000),
     blink: shape.blink.nanovolts(shape.unit, 6, usual: 150_000),
   }
@@ -138,6 +146,7 @@ fn Model.setup(self) -> Text {
   ]
 
   if @shape.flat is not :usual { fields.push(limit_field("flat", @flat)) }
+  if @shape.stretch is not :usual { fields.push("\"flat_samples\":{@flat_samples}") }
   if @shape.jump is not :usual { fields.push(limit_field("jump", @jump)) }
   if @shape.blink is not :usual { fields.push(limit_field("blink", @blink)) }
   unchecked = @channels_where(role => role.checks is :unchecked)
@@ -181,7 +190,10 @@ fn Model.answer(edit self, mark: Mark) {
 
   checked = @channels_where(role => role.checks is not :unchecked)
   dead = checked.filter(channel => {
-    @flat is some(limit) and spread(rows.map(row => row[channel])) < limit
+    readings = rows.map(row => row[channel])
+    @flat is some(limit) and any end in @flat_samples..=rows.size {
+      spread(readings[end - @flat_samples..end]) < limit
+    }
   })
 
   if not dead.is_empty() { return @reject(mark, "flat", dead) }
@@ -406,6 +418,7 @@ test "they agree on four channels, with each check set, usual or off" (seed: u64
   var rng = random.new(seed)
   checks: List<Checks> = [:all, :all, :all_but_blinks, :unchecked]
   limits: List<Limit> = [:given(1), :given(3), :usual, :off]
+  stretches: List<Stretch> = [:short(rng.below(4)), :short(rng.below(4)), :whole, :usual]
   shape = Shape {
     before: rng.below(4),
     after: rng.below(4),
@@ -419,6 +432,7 @@ test "they agree on four channels, with each check set, usual or off" (seed: u64
     wanted: [rng.below(4), rng.below(4), rng.below(4)],
     unit: Unit.all[rng.below(Unit.all.size)],
     flat: limits[rng.below(4)],
+    stretch: stretches[rng.below(4)],
     jump: limits[rng.below(4)],
     blink: limits[rng.below(4)],
   }
@@ -441,6 +455,7 @@ test "they agree on a long session that has every kind of reply" with scenarios 
     wanted: [1, 1],
     unit: :finest,
     flat: :given(2),
+    stretch: :short(2),
     jump: :given(3),
     blink: :given(1),
   }
