@@ -39,7 +39,8 @@ Keep reading while you send, since the server waits for a recorder that doesn't 
 | `before`, `after` | A marker at sample n gets the samples from n − `before` to n + `after` − 1, so position `before` of a trial is the marker's own sample. Each channel's mean over the first `before` is subtracted from it. Both are at least 1 |
 | `retain` | How many of the latest samples are kept, at least `before` + `after`. A marker is in time if it's at most `retain` − `before` samples behind the next sample to come |
 | `conditions` | Each condition's name, and how many accepted trials are enough |
-| `flat` (0.5) | A channel is flat if its highest and lowest readings in the window differ by less than this, before the reference is subtracted |
+| `flat` (0.5) | A channel is flat if, anywhere in the window, it has `flat_samples` readings in a row whose highest and lowest differ by less than this. That's judged before the reference is subtracted |
+| `flat_samples` (half the trial) | A whole number from 2 to the trial size, even if `flat` is off, and never `null`. The default is half the trial size, rounded up, but at least 20, or the whole trial if that's shorter |
 | `jump` (50) | A channel jumps if two neighboring samples of the trial differ by more than this |
 | `blink` (150) | A channel shows a blink if its highest and lowest values in the trial differ by more than this |
 | `unchecked` (`[]`) | Channels that no check looks at, such as an electrode that's known to be bad, or the amplifier's own reference, which reads zero. They're still cut and averaged. Leave a bad one out of `reference` too, or its faults reach every channel |

@@ -1,4 +1,5 @@
 // Finds what spoils a trial: flat channels, jumps and blinks.
+import ./flatness { goes_flat, has_flat_stretch }
 import ./recording { Window }
 import ./trial { Level, Trial, Wave, max_level }
 import ./volts { Reading }
@@ -20,16 +21,6 @@ pub data Finding { artifact: Artifact, channels: List<Size> }
 
 pub fn Criteria.fits(self, channels: Size) -> Bool {
   @checked.all(channel => channel < channels) and @blink_channels.all(channel => channel < channels)
-}
-
-spec fn is_flat(readings: [Reading], limit: Size?) -> Bool {
-  limit is some(least) and every high in readings {
-    every low in readings { high - low < least }
-  }
-}
-
-spec fn has_flat_stretch(readings: [Reading], size: Size, limit: Size?) -> Bool {
-  any start in 0..readings.size - size + 1 { is_flat(readings[start..start + size], limit) }
 }
 
 spec fn has_jump(wave: [Int], limit: Size?) -> Bool {
@@ -91,7 +82,7 @@ pub fn Criteria.inspect(self, window: Window, waves: Trial) -> Finding? {
   claim if result is some(found) { @is_reported(found, window, waves) }
 
   if @flat is some(limit) {
-    channels = @checked.filter(channel => swing(window[channel]) < limit)
+    channels = @checked.filter(channel => goes_flat(window[channel], @flat_samples, limit))
     if not channels.is_empty() { return Finding { artifact: :flat, channels } }
   }
 

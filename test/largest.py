@@ -82,6 +82,27 @@ def most_samples():
     fill_every_quota(channels=8, size=125_000, retain=1_000_000)
 
 
+def longest_stretches():
+    """Times trials of a million samples in which every stretch is nearly flat, and the last one is."""
+    size = 1_000_000
+
+    def lines(stretch):
+        # The readings climb a nanovolt a sample, until the last, which repeats the one before.
+        yield setup(1, 1, reference=[], before=1, after=size - 1, retain=size,
+                    flat=(stretch - 1) / 1000, flat_samples=stretch)
+        for first in range(0, size, 50_000):
+            rows = [[min(n, size - 2) / 1000] for n in range(first, first + 50_000)]
+            yield compact({"type": "samples", "first": first, "rows": rows})
+        sent.append(time.monotonic())
+        yield marker(1)
+
+    for stretch in (2, 1000, size // 2, size):
+        sent = []
+        answer = list(session(lines(stretch)))[1]
+        assert answer["reason"] == "flat", answer
+        assert time.monotonic() - sent[0] < 5
+
+
 def most_markers():
     def lines():
         yield setup(1, 256, reference=[], before=1, after=1, retain=2)
@@ -133,7 +154,8 @@ def main():
     with subprocess.Popen(command, stdout=subprocess.PIPE) as server:
         try:
             assert server.stdout.readline().startswith(b"listening on")
-            for check in (most_channels, most_samples, most_markers, hostile_lines, many_recorders):
+            for check in (most_channels, most_samples, longest_stretches, most_markers, hostile_lines,
+                          many_recorders):
                 began = time.monotonic()
                 check()
                 print(f"{check.__name__}: {time.monotonic() - began:.1f} s", flush=True)
