@@ -546,3 +546,36 @@ test "flat_samples sets how long a flat stretch is" with scenarios {
       == "accepted [[-1.000,1.000,4.000,4.200,4.500,8.000]]"
   })
 }
+
+const eyes_at_fp1: Text = `"blink_channels":["Fp1"]`
+const climbing: List<F64> = List.filled_by(175, at => F64(20 * at))
+
+test "a large, slow swing outside the blink channels is a drift" with scenarios {
+  with_server(() => {
+    expect answer_to(setup_of(["Cz", "Fp1"], 25, 150, [eyes_at_fp1]), [climbing, live(175)])
+      == "drift on Cz"
+  })
+}
+
+test "a drift is a swing of more than 300 uV, and a blink is reported before it" with scenarios {
+  with_server(() => {
+    short = setup_of(["Cz", "Fp1"], 2, 2, [eyes_at_fp1, `"jump":null`])
+    expect answer_to(short, [[0.0, 100.0, 200.0, 300.0], live(4)]).starts_with("accepted")
+    expect answer_to(short, [[0.0, 100.0, 200.0, 300.001], live(4)]) == "drift on Cz"
+    expect answer_to(short, [[0.0, 100.0, 200.0, 300.001], [0.0, 3.0, 200.0, 3.0]])
+      == "blink on Fp1"
+  })
+}
+
+test "a large blink that cancels on its own channels is a drift on the others" with scenarios {
+  with_server(() => {
+    fields: List<Text> = [
+      `"reference":["Fp1","Fp2"]`,
+      `"blink_channels":["Fp1","Fp2"]`,
+      `"jump":null`,
+    ]
+    eye: List<F64> = [0.0, 0.0, 400.0, 0.0]
+    expect answer_to(setup_of(["Cz", "Fp1", "Fp2"], 2, 2, fields), [live(4), eye, eye])
+      == "drift on Cz"
+  })
+}
