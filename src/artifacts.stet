@@ -1,4 +1,4 @@
-// Finds what spoils a trial: flat channels, jumps and blinks.
+// Finds what spoils a trial: flat channels, jumps, blinks and drifts.
 import ./flatness { goes_flat, has_flat_stretch }
 import ./recording { Window }
 import ./trial { Level, Trial, Wave, max_level }
@@ -10,12 +10,14 @@ pub data Criteria {
   flat_samples: Size,  // how many samples in a row make a flat stretch
   jump: Size?,
   blink: Size?,
-  checked: List<Size>,         // where to look for flatness and jumps
+  drift: Size?,
+  checked: List<Size>,         // where to look for flatness, jumps and drifts
   blink_channels: List<Size>,  // where to look for blinks
 }
 
-// They're looked for in this order, since a dead or popping electrode can also look like a blink.
-pub type Artifact = flat | jump | blink
+// They're looked for in this order, since a dead or popping electrode can also look like a blink,
+// and a large blink like a drift.
+pub type Artifact = flat | jump | blink | drift
 
 pub data Finding { artifact: Artifact, channels: List<Size> }
 
@@ -27,7 +29,7 @@ spec fn has_jump(wave: [Int], limit: Size?) -> Bool {
   limit is some(most) and any at in 1..wave.size { (wave[at] - wave[at - 1]).abs() > most }
 }
 
-spec fn has_blink(wave: [Int], limit: Size?) -> Bool {
+spec fn has_swing(wave: [Int], limit: Size?) -> Bool {
   limit is some(most) and any high in wave {
     any low in wave { high - low > most }
   }
@@ -45,7 +47,8 @@ pub spec fn Criteria.shows(
   0 <= channel < min(window.size, waves.size) and match artifact {
     :flat => @checked.has(channel) and has_flat_stretch(window[channel], @flat_samples, @flat)
     :jump => @checked.has(channel) and has_jump(waves[channel], @jump)
-    :blink => @blink_channels.has(channel) and has_blink(waves[channel], @blink)
+    :blink => @blink_channels.has(channel) and has_swing(waves[channel], @blink)
+    :drift => @checked.has(channel) and has_swing(waves[channel], @drift)
   }
 }
 
@@ -54,6 +57,7 @@ pub spec fn Criteria.is_clean(self, window: [List<Reading>], waves: [Wave]) -> B
     not @shows(:flat, channel, window, waves)
       and not @shows(:jump, channel, window, waves)
       and not @shows(:blink, channel, window, waves)
+      and not @shows(:drift, channel, window, waves)
   }
 }
 
@@ -69,7 +73,8 @@ pub spec fn Criteria.is_reported(
     and every channel in 0..window.size {
       found.channels.has(channel) == @shows(found.artifact, channel, window, waves)
         and (found.artifact is :flat or not @shows(:flat, channel, window, waves))
-        and (found.artifact is not :blink or not @shows(:jump, channel, window, waves))
+        and (found.artifact is (:flat | :jump) or not @shows(:jump, channel, window, waves))
+        and (found.artifact is not :drift or not @shows(:blink, channel, window, waves))
     }
 }
 

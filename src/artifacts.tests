@@ -3,6 +3,7 @@ const criteria: Criteria = Criteria {
   flat_samples: 4,
   jump: 10,
   blink: 25,
+  drift: 40,
   checked: [0, 1],
   blink_channels: [1],
 }

@@ -21,6 +21,7 @@ type Shape {
   stretch: Stretch,
   jump: Limit,
   blink: Limit,
+  drift: Limit,
 } where 1 <= channels.size <= 4 and 1 <= wanted.size <= 3
 
 type Role { is_reference: Bool, checks: Checks }
@@ -28,12 +29,13 @@ type Checks = all | all_but_blinks | unchecked
 type Limit = given(Few) | usual | off
 type Stretch = short(Few) | whole | usual
 
-// A reading is up to four of these either way. The middle three land on the usual limits.
+// A reading is up to four of these either way. The middle four land on the usual limits.
 table Unit   | nanovolts: Int {
   finest     | 1
   near_flat  | 250
   near_jump  | 10_000
   near_blink | 25_000
+  near_drift | 50_000
   largest    | 2_500_000_000
 }
 
@@ -72,6 +74,7 @@ type Model {
   flat_samples: Int,
   jump: Int?,
   blink: Int?,
+  drift: Int?,
   samples: Map<Int, List<Int>> = Map(),
   next: Int = 0,
   sent: List<Mark> = [],
@@ -109,6 +112,7 @@ fn Model.new(shape: Shape) -> Model {
     },
     jump: shape.jump.nanovolts(shape.unit, 6, usual: 50_000),
     blink: shape.blink.nanovolts(shape.unit, 6, usual: 150_000),
+    drift: shape.drift.nanovolts(shape.unit, 6, usual: 300_000),
   }
 }
 
@@ -149,6 +153,7 @@ fn Model.setup(self) -> Text {
   if @shape.stretch is not :usual { fields.push("\"flat_samples\":{@flat_samples}") }
   if @shape.jump is not :usual { fields.push(limit_field("jump", @jump)) }
   if @shape.blink is not :usual { fields.push(limit_field("blink", @blink)) }
+  if @shape.drift is not :usual { fields.push(limit_field("drift", @drift)) }
   unchecked = @channels_where(role => role.checks is :unchecked)
   if not unchecked.is_empty() { fields.push(@list_field("unchecked", unchecked)) }
   if @shape.names_blink_channels {
@@ -209,6 +214,8 @@ fn Model.answer(edit self, mark: Mark) {
   })
 
   if not blinking.is_empty() { return @reject(mark, "blink", blinking) }
+  drifting = checked.filter(channel => @drift is some(limit) and spread(waves[channel]) > limit)
+  if not drifting.is_empty() { return @reject(mark, "drift", drifting) }
 
   @trials[mark.condition].push(waves)
   trials = @trials[mark.condition]
@@ -435,6 +442,7 @@ test "they agree on four channels, with each check set, usual or off" (seed: u64
     stretch: stretches[rng.below(4)],
     jump: limits[rng.below(4)],
     blink: limits[rng.below(4)],
+    drift: limits[rng.below(4)],
   }
 
   compare(script(shape, busy_steps(12, seed), seed))
@@ -458,6 +466,7 @@ test "they agree on a long session that has every kind of reply" with scenarios 
     stretch: :short(2),
     jump: :given(3),
     blink: :given(1),
+    drift: :given(0),
   }
 
   exchanges = script(shape, busy_steps(300, 1), 2)
@@ -467,7 +476,7 @@ test "they agree on a long session that has every kind of reply" with scenarios 
     expect replies.any(reply => reply.contains("\"type\":\"{word}\""))
   }
 
-  for reason in ["flat", "jump", "blink", "incomplete"] {
+  for reason in ["flat", "jump", "blink", "drift", "incomplete"] {
     expect replies.any(reply => reply.contains("\"reason\":\"{reason}\""))
   }
 }

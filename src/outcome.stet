@@ -21,6 +21,14 @@ pub fn judge(plan: Plan, recording: Recording, marker: SampleNumber) -> Outcome 
       and plan.criteria.is_clean(window, waves)
   }
 
+  // Whatever the other checks and the blink channels are, no checked channel brings an average a
+  // value that's further from its baseline than the limit on drift.
+  claim if result is :accepted(waves) and plan.criteria.drift is some(limit) {
+    every channel in plan.criteria.checked {
+      every value in waves[channel] { value.abs() <= limit }
+    }
+  }
+
   // A clean trial isn't rejected.
   claim if result is :spoiled(_) {
     recording.window(start, size) is some(window)

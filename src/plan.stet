@@ -30,6 +30,7 @@ pub data Setup is Json {
   flat_samples: Int?? = none,  // none if it's left out, and some(none) if it's null
   jump: SentLimit? = 50.0,
   blink: SentLimit? = 150.0,
+  drift: SentLimit? = 300.0,
   unchecked: List<Name> = [],
   blink_channels: List<Name>? = none,  // none stands for every channel that's checked
 }
@@ -95,6 +96,7 @@ pub spec fn Setup.asks_for(self, criteria: Criteria) -> Bool {
     and criteria.flat_samples == @flat_samples_asked()
     and is_same_limit(criteria.jump, @jump)
     and is_same_limit(criteria.blink, @blink)
+    and is_same_limit(criteria.drift, @drift)
     and every at, name in @channels {
       criteria.checked.has(at) != @unchecked.has(name)
         and criteria.blink_channels.has(at) == match @blink_channels {
@@ -180,6 +182,7 @@ fn Setup.criteria(self) -> Criteria fails BadSetup {
     flat_samples: stretch_size(@flat_samples, @before + @after),
     jump: limit(@jump),
     blink: limit(@blink),
+    drift: limit(@drift),
     checked,
     blink_channels,
   }

@@ -39,6 +39,7 @@ test "every channel is checked for everything, unless the setup says otherwise" 
     flat_samples: 2,
     jump: 50_000,
     blink: 150_000,
+    drift: 300_000,
     checked: [0, 1, 2],
     blink_channels: [0, 1, 2],
   }
