@@ -4,7 +4,6 @@
 The spec is a brief, so the owner should check these choices.
 
 - **What counts as a blink, a jump or a flat channel?** A blink is a large swing from a channel's lowest value to its highest, a jump is a large step between two neighboring samples, and a flat channel hardly moves for a stretch of the window. The recorder sets the three limits.
-- **Is a large, slow swing outside `blink_channels` rejected?** No, whatever its size. So once that list is narrowed, a loose electrode that drifts elsewhere joins the average. So does a blink that cancels on the blink channels because they're also the reference. The alternative is a second limit on swings, for every checked channel.
 - **Should one unreadable value cost its whole block?** It does. A NaN, a `null` or a reading over 10 V gets the block refused, even on an unchecked channel. The alternative is to lose only that row, or to allow gaps in unchecked channels.
 - **How far may samples skip ahead?** Any distance. So after one block whose `first` is far too large, the real samples are refused and their markers are missed, and the recorder has to start a new session. The alternative is a limit on gaps.
 - **Is flatness judged after the reference is subtracted?** No, before. Afterward a dead electrode would carry the reference's signal and look alive, and a healthy reference would be all zeros.
@@ -17,7 +16,7 @@ The spec is a brief, so the owner should check these choices.
 2. A rejected or missed trial never affects an average. An average is the mean of its own condition's accepted trials, each counted once.
 3. A marker that's too late for the retained samples is reported as missed, and no other marker is.
 4. Overlapping trials each get their full window, however the recorder splits its samples into messages.
-5. A trial with a lost sample, or with a blink, a jump or a flat stretch where the setup looks for one, is never accepted, and a clean one is never rejected.
+5. A trial with a lost sample, or with a blink, a jump, a drift or a flat stretch where the setup looks for one, is never accepted, and a clean one is never rejected.
 6. Every marker gets exactly one answer, if the recorder ends its session.
 7. "Enough" is said once, as soon as every condition has the trials that it wants, and never before.
 

@@ -1,6 +1,6 @@
 # Brain Wave Trial Cutter
 
-A TCP server that cuts streaming scalp recordings into trials around stimulus markers. It subtracts a reference, levels each trial against the moments before its marker, rejects blinks, jumps and flat channels, and returns running averages.
+A TCP server that cuts streaming scalp recordings into trials around stimulus markers. It subtracts a reference, levels each trial against the moments before its marker, rejects blinks, jumps, drifts and flat channels, and returns running averages.
 
     stet build
     tmp/main --listen 127.0.0.1:9000
@@ -43,10 +43,11 @@ Keep reading while you send, since the server waits for a recorder that doesn't 
 | `flat_samples` (half the trial) | A whole number from 2 to the trial size, even if `flat` is off, and never `null`. The default is half the trial size, rounded up, but at least 20, or the whole trial if that's shorter |
 | `jump` (50) | A channel jumps if two neighboring samples of the trial differ by more than this |
 | `blink` (150) | A channel shows a blink if its highest and lowest values in the trial differ by more than this |
+| `drift` (300) | Any checked channel, blink channel or not, drifts if its highest and lowest values in the trial differ by more than this, once the reference is subtracted |
 | `unchecked` (`[]`) | Channels that no check looks at, such as an electrode that's known to be bad, or the amplifier's own reference, which reads zero. They're still cut and averaged. Leave a bad one out of `reference` too, or its faults reach every channel |
 | `blink_channels` (all that are checked) | Where to look for blinks, once the reference is subtracted. A lone reference is all zeros by then, so it can't be the only one named |
 
-The fields with a default in brackets may be left out. Setting `flat`, `jump` or `blink` to `null` turns that check off.
+The fields with a default in brackets may be left out. Setting `flat`, `jump`, `blink` or `drift` to `null` turns off that check alone. So to let through a swing of over 300, change `drift` as well as `blink`.
 
 **`samples`** has a row for each sample from number `first` on, with a reading for each channel. If the recorder loses samples, it skips their numbers, since a reading can't be `null` or NaN.
 
@@ -59,7 +60,7 @@ The fields with a default in brackets may be left out. Setting `flat`, `jump` or
 |-|-|
 | `trial` | A trial is accepted. `values` has a list of samples for each channel |
 | `average` | After each `trial`, with its condition's new average |
-| `rejected` | `reason` is `incomplete` if a sample of the window never came. Otherwise it's the first of `flat`, `jump` and `blink` that applies, and `channels` has every channel that shows it |
+| `rejected` | `reason` is `incomplete` if a sample of the window never came. Otherwise it's the first of `flat`, `jump`, `blink` and `drift` that applies, and `channels` has every channel that shows it |
 | `missed` | A marker came when its window began before the retained samples |
 | `enough` | Once, when every condition has the trials that it wants |
 | `error` | A message was refused, and changed nothing. `message` says why. The session goes on, unless this was its first line, or the server is full, is shutting down or has waited too long |
@@ -89,7 +90,7 @@ The proofs run from each request, once it's parsed, to each reply, before it's w
 **Trials**
 - An accepted trial has exactly `before` + `after` samples on every channel. They're the ones that were sent around its marker, less the reference, and leveled to within half a nanovolt.
 - A marker is missed just when its window begins before the retained samples as it arrives. Any other marker is `incomplete` only if a sample of its window was never taken, so overlapping trials each get their full window, however the samples are split into blocks.
-- A trial with a full window is accepted just when it passes every check. Otherwise its reason is the first of `flat`, `jump` and `blink` that applies, with just the channels that show it.
+- A trial with a full window is accepted just when it passes every check. Otherwise its reason is the first of `flat`, `jump`, `blink` and `drift` that applies, with just the channels that show it.
 - Only an accepted trial changes an average, and only its own condition's. The average that follows each trial is the mean of those trials, to the nearest nanovolt, and no other average is sent.
 
 **Answers and counts**

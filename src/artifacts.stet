@@ -91,6 +91,7 @@ pub fn Criteria.inspect(self, window: Window, waves: Trial) -> Finding? {
     if not channels.is_empty() { return Finding { artifact: :flat, channels } }
   }
 
+  prove every channel in 0..window.size { not @shows(:flat, channel, window, waves) }
   if @jump is some(limit) {
     channels = @checked.filter(channel => steps_over(waves[channel], limit))
     if not channels.is_empty() { return Finding { artifact: :jump, channels } }
@@ -99,6 +100,11 @@ pub fn Criteria.inspect(self, window: Window, waves: Trial) -> Finding? {
   if @blink is some(limit) {
     channels = @blink_channels.filter(channel => swing(waves[channel]) > limit)
     if not channels.is_empty() { return Finding { artifact: :blink, channels } }
+  }
+
+  if @drift is some(limit) {
+    channels = @checked.filter(channel => swing(waves[channel]) > limit)
+    if not channels.is_empty() { return Finding { artifact: :drift, channels } }
   }
 
   none

@@ -12,6 +12,8 @@ const calm: List<Reading> = [0, 5, 0, 5]
 const dead: List<Reading> = [7, 8, 7, 8]
 const popping: List<Reading> = [0, 0, 40, 40]
 const blinking: List<Reading> = [0, -10, -20, -26]
+const drifting: List<Reading> = [0, 10, 20, 30, 40, 41]
+const long_calm: List<Reading> = [0, 5, 0, 5, 0, 5]
 
 // With no reference, leveling makes no difference to any check.
 fn found(window: Window, by: Criteria = criteria) -> Text {
@@ -40,6 +42,13 @@ test "a check can be turned off" {
   expect found([dead, calm], Criteria { ..criteria, flat: none }) == "clean"
   expect found([popping, calm], Criteria { ..criteria, jump: none }) == "clean"
   expect found([calm, blinking], Criteria { ..criteria, blink: none }) == "clean"
+}
+
+test "every checked channel can drift, even with the other checks off" {
+  alone = Criteria { ..criteria, flat: none, jump: none, blink: none }
+  expect found([drifting, long_calm]) == "drift [0]"
+  expect found([drifting, drifting]) == "blink [1]"
+  expect found([drifting, drifting, drifting], alone) == "drift [0, 1]"
 }
 
 test "a dead electrode can't hide behind the reference, and a healthy reference isn't flat" {

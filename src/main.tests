@@ -557,6 +557,29 @@ test "a large, slow swing outside the blink channels is a drift" with scenarios 
   })
 }
 
+test "a drift is let through if its check is off, or its channel is unchecked" with scenarios {
+  fields: List<Text> = [eyes_at_fp1, each(`"drift":null`, `"unchecked":["Cz"]`)]
+  with_server(() => {
+    answer = answer_to(setup_of(["Cz", "Fp1"], 25, 150, fields), [climbing, live(175)])
+    expect answer.starts_with("accepted")
+  })
+}
+
+test "the limit on drift has the range and rounding of the others" with scenarios {
+  with_server(() => {
+    expect answer_to(setup_of(["Cz"], 2, 2, [`"drift":2.9994`]), [live(4)]) == "drift on Cz"
+    for limit in ["2.9996", "10000000"] {
+      expect answer_to(setup_of(["Cz"], 2, 2, [`"drift":` + limit]), [live(4)])
+        .starts_with("accepted")
+    }
+
+    for limit in ["-0.001", "10000000.001"] {
+      expect last_words(setup_of(["Cz"], 2, 2, [`"drift":` + limit]))
+        == last_words(setup_of(["Cz"], 2, 2, [`"blink":` + limit])).replace("blink", "drift")
+    }
+  })
+}
+
 test "a drift is a swing of more than 300 uV, and a blink is reported before it" with scenarios {
   with_server(() => {
     short = setup_of(["Cz", "Fp1"], 2, 2, [eyes_at_fp1, `"jump":null`])

@@ -11,7 +11,7 @@ from concurrent.futures import ThreadPoolExecutor
 PORT = int(os.environ["PORT"])
 MAX_LINE = 1 << 20
 TOP = 10_000_000  # the largest reading, in microvolts
-NO_CHECKS = {"flat": None, "jump": None, "blink": None}
+NO_CHECKS = {"flat": None, "jump": None, "blink": None, "drift": None}
 
 
 def compact(value):
