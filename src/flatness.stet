@@ -11,6 +11,22 @@ pub spec fn has_flat_stretch(readings: [Reading], size: Size, limit: Size?) -> B
   any start in 0..readings.size - size + 1 { is_flat(readings[start..start + size], limit) }
 }
 
+// With `flat_samples` at the trial size, a channel is flat just when its whole window is.
+pub proof fn longest_stretch_is_the_window(readings: [Reading], size: Size, limit: Size?) {
+  require size == readings.size
+  claim has_flat_stretch(readings, size, limit) == is_flat(readings, limit)
+}
+
+// An electrode that sticks at one reading for long enough is caught, however lively it is before
+// and after.
+pub proof fn a_stuck_electrode_is_flat(readings: [Reading], start: Size, size: Size, limit: Size) {
+  require start + size <= readings.size and limit > 0
+  require every at in start..start + size { readings[at] == readings[start] }
+  claim has_flat_stretch(readings, size, limit)
+
+  prove is_flat(readings[start..start + size], limit)
+}
+
 // Whether the highest and lowest of any `size` readings in a row differ by less than `limit`.
 pub fn goes_flat(readings: [Reading], size: Size, limit: Size) -> Bool {
   proved require 1 <= size <= readings.size

@@ -547,6 +547,15 @@ test "flat_samples sets how long a flat stretch is" with scenarios {
   })
 }
 
+test "samples outside the window don't count toward a flat stretch" with scenarios {
+  with_server(() => {
+    expect send(setup.replace(`"retain"`, `"flat_samples":3,"retain"`)) == [ready]
+    expect send(samples(0, "[[1,0],[1,1],[1,0],[9,1],[9,0],[9,1]]")) == []
+    expect gist([2, 3, 4].flat_map(sample => send(marker(sample))))
+      == ["rejected 2 flat", "trial 3", "rejected 4 flat"]
+  })
+}
+
 const eyes_at_fp1: Text = `"blink_channels":["Fp1"]`
 const climbing: List<F64> = List.filled_by(175, at => F64(20 * at))
 
