@@ -611,3 +611,18 @@ test "a large blink that cancels on its own channels is a drift on the others" w
       == "drift on Cz"
   })
 }
+
+test "a block with NaN or an infinity is refused whole, with advice that works" with scenarios {
+  reading = each("NaN", "Infinity", "-Infinity")
+  with_server(() => {
+    expect send(setup_of(["Cz"], 2, 2)) == [ready]
+    [reply] = send(samples(0, "[[0],[{reading}]]")) else panic("there's one reply")
+    expect gist([reply]) == ["error"]
+    expect reply.contains("finite") and reply.contains("skip")
+    expect not reply.contains("null") and not reply.contains("string")
+    expect next_sample() == 0
+
+    expect send(samples(0, "[[0]]") + "\n" + samples(2, "[[0]]")) == []
+    expect next_sample() == 3
+  })
+}
