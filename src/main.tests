@@ -626,3 +626,21 @@ test "a block with NaN or an infinity is refused whole, with advice that works" 
     expect next_sample() == 3
   })
 }
+
+test "wherever NaN or an infinity is in a line, no reply suggests null or a string" with scenarios {
+  word = each("NaN", "Infinity", "-Infinity")
+  with_server(() => {
+    expect send(setup) == [ready]
+    limits = setup.replace(`"retain"`, `"flat":0.5,"flat_samples":2,"jump":null,"retain"`)
+    block = samples(0, "[[1, -2.5e-3]]")
+    for line in [limits, block, "\u{feff}{block}", marker(2, `se\u00f1al`), `{"type":"status"}`] {
+      chars = line.char_list().map(char => "{char}")
+      for at in 0..=chars.size {
+        [reply] =
+          send((chars[..at] + [word] + chars[at..]).join("")) else panic("there's one reply")
+        expect gist([reply]) == ["error"]
+        expect not reply.contains("null") and not reply.contains("string")
+      }
+    }
+  })
+}

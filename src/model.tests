@@ -54,6 +54,7 @@ type Mistake =
   | repeated_block(back: Few)
   | ragged_block(good_rows: Few, is_wide: Bool)
   | loud_block(good_rows: Few)
+  | non_finite_block(good_rows: Few, word: Few)
   | unknown_condition
   | second_setup
   | blank_line
@@ -309,6 +310,14 @@ fn Model.mistake(edit self, mistake: Mistake, edit rng: random.Rng) -> Text {
       @refuse("\"rows[{good_rows}][0]\": must be -10000000.0 to 10000000.0")
       block_line(@next + 1, rows)
     }
+    :non_finite_block(good_rows, word) => {
+      var rows = @shape.noise(edit rng, 4)
+      rows[good_rows][width - 1] = 10_000_000_001  // No other reading is written like this one.
+      line = block_line(@next + 1, rows)
+      at = line.find_bytes("10000000.001") else panic("it was just written")
+      @refuse("at byte {at}: a number must be finite. If a sample is lost, skip its number")
+      line.replace("10000000.001", ["NaN", "Infinity", "-Infinity"][word % 3])
+    }
     :unknown_condition => {
       @refuse("there's no condition named Low")
       message("marker", "\"sample\":{@next},\"condition\":\"Low\"")
@@ -397,12 +406,13 @@ fn busy_steps(rounds: Size, seed: u64) -> List<Step> {
     if rng.below(20) == 0 { steps.push(:long_block(rng.below(4))) }
     if rng.below(20) == 0 { steps.push(:status) }
     if rng.below(5) == 0 {
-      steps.push(:mistake(match rng.below(6) {
+      steps.push(:mistake(match rng.below(7) {
         0 => :repeated_block(rng.below(4))
         1 => :ragged_block(rng.below(4), rng.below(2) == 0)
         2 => :loud_block(rng.below(4))
         3 => :unknown_condition
         4 => :second_setup
+        5 => :non_finite_block(rng.below(4), rng.below(3))
         else => :blank_line
       }))
     }
