@@ -4,7 +4,6 @@
 The spec is a brief, so the owner should check these choices.
 
 - **What counts as a blink, a jump or a flat channel?** A blink is a large swing from a channel's lowest value to its highest, a jump is a large step between two neighboring samples, and a flat channel hardly moves for a stretch of the window. The recorder sets the three limits.
-- **Should one unreadable value cost its whole block?** It does. A NaN, a `null` or a reading over 10 V gets the block refused, even on an unchecked channel. The alternative is to lose only that row, or to allow gaps in unchecked channels.
 - **How far may samples skip ahead?** Any distance. So after one block whose `first` is far too large, the real samples are refused and their markers are missed, and the recorder has to start a new session. The alternative is a limit on gaps.
 - **Is flatness judged after the reference is subtracted?** No, before. Afterward a dead electrode would carry the reference's signal and look alive, and a healthy reference would be all zeros.
 - **Does a condition stop at "enough"?** No. Later trials still join its average, until the recorder ends the session.
@@ -24,6 +23,7 @@ The spec is a brief, so the owner should check these choices.
 - Readings and limits are rounded to the nearest nanovolt as they come in. Each mean (the reference, the baseline and an average) is rounded to the nearest nanovolt too, with a half going up.
 - A marker that repeats an earlier one's sample and condition is refused, even if that one was missed or rejected. Two conditions may share a sample.
 - Samples can't go back or be sent again. A block with any fault is refused whole, so its samples count as lost unless it's corrected before the next block.
+- One unreadable value costs its whole block, even on an unchecked channel. That's a NaN, an infinity, a `null` or a reading over 10 V. For `NaN`, `Infinity` or `-Infinity`, in any message, the error says that a number must be finite, and to skip a lost sample's number.
 - Sample numbers run from 0 to 999,999,999,999,999, and a stream may start at any of them. Skipped numbers count toward `retain`. A block with no rows does nothing, and gets no error even if its `first` is an old sample.
 - A window that reaches back before the stream's first sample is incomplete, unless its marker is also late enough to be missed.
 - Markers that come due together are answered in the order of their samples, and then of their arrival.

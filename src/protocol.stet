@@ -36,8 +36,22 @@ pub data Counts { wanted: Size, accepted: Size, rejected: Size, missed: Size }
 pub data Problem { message: Text }
 
 // Unknown fields are refused, so that a misspelled setting can't go unnoticed.
-pub fn parse(line: [u8]) -> Request fails json.Error {
-  json.decode_strict<Request>(line, accepts_non_finite: false)
+pub fn parse(line: [u8]) -> Request fails Problem {
+  json.decode_strict<Request>(line, accepts_non_finite: false) catch e {
+    fail Problem { message: explain(e, line) }
+  }
+}
+
+// For NaN or an infinity the library advises null or a string, and both are refused here.
+fn explain(fault: json.Error, line: [u8]) -> Text {
+  if fault.cause is :not_json
+      and fault.offset is some(at)
+      and line.slice(at, line.size) is some(rest)
+      and ["NaN", "Infinity", "-Infinity"].any(word => rest.starts_with(word)) {
+    return "at byte {at}: a number must be finite. If a sample is lost, skip its number"
+  }
+
+  "{fault}"
 }
 
 pub spec fn is_in_nanovolts(row: [Reading], sent: [SentReading]) -> Bool {

@@ -324,7 +324,7 @@ fn read_request(edit connection: Connection, edit sent: Transcript) -> Request? 
   }
 
   protocol.parse(line) catch e {
-    sent.refuse(edit connection, "{e}")
+    sent.refuse(edit connection, e.message)
     none
   }
 }
