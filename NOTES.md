@@ -1,36 +1,36 @@
 # Notes
 
 ## Open questions about the spec
-The spec is a brief, so the owner should check these choices.
-
-- **What counts as a blink, a jump or a flat channel?** A blink is a large swing from a channel's lowest value to its highest, a jump is a large step between two neighboring samples, and a flat channel hardly moves for a stretch of the window. The recorder sets the three limits.
-- **How far may samples skip ahead?** Any distance. So after one block whose `first` is far too large, the real samples are refused and their markers are missed, and the recorder has to start a new session. The alternative is a limit on gaps.
-- **Is flatness judged after the reference is subtracted?** No, before. Afterward a dead electrode would carry the reference's signal and look alive, and a healthy reference would be all zeros.
-- **Does a condition stop at "enough"?** No. Later trials still join its average, until the recorder ends the session.
-- **Does a session outlive its connection?** No. Nothing is saved or shared, so each running average is sent as soon as it changes. Only `end` gets a summary and answers for the waiting markers, though a shutdown or a timeout could send those too.
-- **Who may connect?** Anyone who can reach the address. There's no sign-in or encryption, and a client sees only what it sent itself. One machine on a private network can take every place with tiny sessions, and keep each by a line an hour.
+None.
 
 ## Rules that must always hold
 1. Every accepted trial has exactly the agreed number of samples on every channel, aligned to its marker.
 2. A rejected or missed trial never affects an average. An average is the mean of its own condition's accepted trials, each counted once.
 3. A marker that's too late for the retained samples is reported as missed, and no other marker is.
 4. Overlapping trials each get their full window, however the recorder splits its samples into messages.
-5. A trial with a lost sample, or with a blink, a jump, a drift or a flat stretch where the setup looks for one, is never accepted, and a clean one is never rejected.
+5. A trial with a lost sample, or with a blink, a jump, a drift or a flat stretch where the setup looks for one, by the setup's limits, is never accepted and never joins an average. A trial with a full window that passes all four checks is never rejected.
 6. Every marker gets exactly one answer, if the recorder ends its session.
 7. "Enough" is said once, as soon as every condition has the trials that it wants, and never before.
+8. With `flat_samples` at the trial size and `drift` off, a full window is rejected just for a channel that's flat throughout, a jump or a blink.
 
 ## Other rules that a user would notice
 - Readings and limits are rounded to the nearest nanovolt as they come in. Each mean (the reference, the baseline and an average) is rounded to the nearest nanovolt too, with a half going up.
+- A blink is a large swing from a channel's lowest value to its highest, whatever its shape, and a jump is a large step between two neighboring samples.
+- Flatness is judged before the reference is subtracted, and samples outside the window don't count toward a flat stretch.
+- Averaging goes on after `enough`. Later trials join their condition's average until the recorder ends the session.
 - A marker that repeats an earlier one's sample and condition is refused, even if that one was missed or rejected. Two conditions may share a sample.
 - Samples can't go back or be sent again. A block with any fault is refused whole, so its samples count as lost unless it's corrected before the next block.
 - One unreadable value costs its whole block, even on an unchecked channel. That's a NaN, an infinity, a `null` or a reading over 10 V. For `NaN`, `Infinity` or `-Infinity`, in any message, the error says that a number must be finite, and to skip a lost sample's number.
 - Sample numbers run from 0 to 999,999,999,999,999, and a stream may start at any of them. Skipped numbers count toward `retain`. A block with no rows does nothing, and gets no error even if its `first` is an old sample.
+- Samples may skip ahead any distance.
 - A window that reaches back before the stream's first sample is incomplete, unless its marker is also late enough to be missed.
 - Markers that come due together are answered in the order of their samples, and then of their arrival.
 - An unknown field is refused, and so is a blank line. So is a setup that names a channel twice in one list, or has a blink channel that's unchecked.
-- A jump or a blink on a lone reference is reported on the other channels, and not on the reference.
+- A jump, a blink or a drift on a lone reference is reported on the other channels, and not on the reference.
 - Sample numbers and counts are written as plain digits, so `2.0` and `1e3` are refused.
 - A line counts only once its line feed has come, even if it's the last one, such as `end`.
 - A connection may be silent for a minute before its setup or in the middle of a line, and for an hour between messages. One that takes none of its replies for a minute is dropped.
-- If a connection closes without `end`, or the server shuts down, its waiting markers get no answer.
+- Only `end` gets a summary and answers for the waiting markers. A closed connection, a timeout and a shutdown get neither.
+- Nothing is saved or shared, so a session ends with its connection, and a client sees only what it sent itself.
+- There's no sign-in or encryption, so anyone who can reach the address may connect. One machine can take every place with tiny sessions, and keep each by a line an hour.
 - In a shutdown, a recorder that's behind gets 2 more seconds of replies, and then the error, which never parts a trial from its average. If it can't take those by about 3.4 s after the signal, its connection is reset.

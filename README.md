@@ -47,9 +47,9 @@ Keep reading while you send, since the server waits for a recorder that doesn't 
 | `unchecked` (`[]`) | Channels that no check looks at, such as an electrode that's known to be bad, or the amplifier's own reference, which reads zero. They're still cut and averaged. Leave a bad one out of `reference` too, or its faults reach every channel |
 | `blink_channels` (all that are checked) | Where to look for blinks, once the reference is subtracted. A lone reference is all zeros by then, so it can't be the only one named |
 
-The fields with a default in brackets may be left out. Setting `flat`, `jump`, `blink` or `drift` to `null` turns off that check alone. So to let through a swing of over 300, change `drift` as well as `blink`.
+The fields with a default in brackets may be left out. Setting `flat`, `jump`, `blink` or `drift` to `null` turns off that check alone. So to let through a swing of over 300, change `drift` as well as `blink`. With `flat_samples` at the trial size, a channel is flat only if its whole window is.
 
-**`samples`** has a row for each sample from number `first` on, with a reading for each channel. If the recorder loses samples, it skips their numbers, since a reading can't be `null` or NaN.
+**`samples`** has a row for each sample from number `first` on, with a reading for each channel. If the recorder loses samples, it skips their numbers, since a reading has to be a finite number. It may skip any distance, but can't go back. So **after a `first` that's far too large, the recorder needs a new session**: its real samples are refused from then on, and their markers are missed.
 
 **`marker`** gives a stimulus's sample number and condition. Markers may come in any order, before or after their samples.
 
@@ -82,7 +82,7 @@ The largest session needs about 270 MB, and the server admits only as many as co
 The proofs run from each request, once it's parsed, to each reply, before it's written as JSON. They hold for any requests in any order, for as long as the connection lasts.
 
 **What comes in**
-- A first message that's a valid setup within the quotas starts a session, and nothing else does. The session has the channels, reference, lengths, conditions, limits and checked channels that were asked for. Its first reply is `ready`, with the right trial size, and a second setup gets an error.
+- A first message that's a valid setup within the quotas starts a session, and nothing else does. The session has the channels, reference, lengths, conditions, limits, `flat_samples` (or its default) and checked channels that were asked for. Its first reply is `ready`, with the right trial size, and a second setup gets an error.
 - No block or marker is passed over. A block is taken whole, with its rows numbered from `first`, unless a row goes back, passes the last number or has the wrong width. A marker is taken unless its condition is unknown, it was taken before, or it would pass a quota. One that isn't taken gets an error, and changes nothing.
 - A reading or a limit is within 0.501 nanovolts of the number that was parsed.
 - Nothing that a recorder sends can make its session panic, by an overflow or otherwise. That leaves out running short of memory or time.
@@ -91,6 +91,7 @@ The proofs run from each request, once it's parsed, to each reply, before it's w
 - An accepted trial has exactly `before` + `after` samples on every channel. They're the ones that were sent around its marker, less the reference, and leveled to within half a nanovolt.
 - A marker is missed just when its window begins before the retained samples as it arrives. Any other marker is `incomplete` only if a sample of its window was never taken, so overlapping trials each get their full window, however the samples are split into blocks.
 - A trial with a full window is accepted just when it passes every check. Otherwise its reason is the first of `flat`, `jump`, `blink` and `drift` that applies, with just the channels that show it.
+- A flat stretch on a checked channel is found wherever it is in the window, and no accepted value of a checked channel is further than `drift` from its baseline, unless that check is off.
 - Only an accepted trial changes an average, and only its own condition's. The average that follows each trial is the mean of those trials, to the nearest nanovolt, and no other average is sent.
 
 **Answers and counts**
@@ -101,7 +102,7 @@ The proofs run from each request, once it's parsed, to each reply, before it's w
 - `enough` is sent once, after just the trial that gives every condition what it wants.
 
 **Where the proofs stop.** They take the operating system's reads on trust, and a reply counts as sent once the listener has it. They don't show that a connection lasts until `end`. These are only tested:
-- Reading and writing JSON, which includes a setup's defaults and the range of each field, and the wording of errors.
+- Reading and writing JSON, which includes a setup's other defaults and the range of each field, and the wording of errors.
 - That no stray `ready`, `status`, `summary` or `error` is sent.
 - That a rejection lists its channels once each and in order, and which way a baseline's half rounds.
 - That the quotas are the numbers above, and the timeouts, shutdown and memory.
@@ -116,5 +117,5 @@ src/model.tests compares the whole server with a plain model, on generated setup
 | plan | Checks a setup |
 | session | Keeps markers waiting, and decides when each is answered |
 | recording | The retained samples |
-| outcome, trial, artifacts | Judge one marker: cut, reference, level and check |
+| outcome, trial, artifacts, flatness | Judge one marker: cut, reference, level and check |
 | average, volts | Exact sums, and rounding |
