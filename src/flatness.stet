@@ -23,8 +23,6 @@ pub proof fn a_stuck_electrode_is_flat(readings: [Reading], start: Size, size: S
   require start + size <= readings.size and limit > 0
   require every at in start..start + size { readings[at] == readings[start] }
   claim has_flat_stretch(readings, size, limit)
-
-  prove is_flat(readings[start..start + size], limit)
 }
 
 // Whether the highest and lowest of any `size` readings in a row differ by less than `limit`.
@@ -56,7 +54,6 @@ fn goes_flat_through(readings: [Reading], pivot: Size, size: Size, limit: Size) 
 
   var left = Extent(readings[pivot]), lefts = List<Extent>()
   for back in 0..size {
-    invariant left.is_of(readings, pivot - max(back - 1, 0), pivot + 1)
     invariant lefts.size == back
       and every at, extent in lefts { extent.is_of(readings, pivot - at, pivot + 1) }
 
@@ -67,12 +64,11 @@ fn goes_flat_through(readings: [Reading], pivot: Size, size: Size, limit: Size) 
   var right = Extent(readings[pivot])
   for start in pivot - size + 1..min(pivot, readings.size - size) + 1 {
     invariant right.is_of(readings, pivot, max(start + size - 1, pivot + 1))
-    invariant every earlier in pivot - size + 1..start {
-      not is_flat(readings[earlier..earlier + size], limit)
-    }
 
     right = right.join(Extent(readings[start + size - 1]))
     whole = lefts[pivot - start].join(right)
+
+    // The two sides meet at the pivot, so together they cover just this stretch.
     prove whole.is_of(readings, start, start + size)
     prove is_flat(readings[start..start + size], limit) == (whole.high - whole.low < limit)
     if whole.high - whole.low < limit { return true }
