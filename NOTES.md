@@ -25,7 +25,7 @@ None.
 - Samples may skip ahead any distance.
 - A window that reaches back before the stream's first sample is incomplete, unless its marker is also late enough to be missed.
 - Markers that come due together are answered in the order of their samples, and then of their arrival.
-- An unknown field is refused, and so is a blank line. So is a setup that names a channel twice in one list, or has a blink channel that's unchecked.
+- An unknown field is refused, and so is a blank line. So is a setup that names a channel twice in one list, has a blink channel that's unchecked, or looks for blinks only on its lone reference.
 - A jump, a blink or a drift on a lone reference is reported on the other channels, and not on the reference.
 - Sample numbers and counts are written as plain digits, so `2.0` and `1e3` are refused.
 - A line counts only once its line feed has come, even if it's the last one, such as `end`.
