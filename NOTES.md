@@ -4,14 +4,16 @@
 None.
 
 ## Rules that must always hold
-1. Every accepted trial has exactly the agreed number of samples on every channel, aligned to its marker.
-2. A rejected or missed trial never affects an average. An average is the mean of its own condition's accepted trials, each counted once.
+1. Every accepted trial keeps every essential channel, and each channel that it keeps has exactly the agreed number of samples, aligned to its marker.
+2. A rejected or missed trial never affects an average. Each channel's average is the mean of just those accepted trials of its condition that kept it, each counted once, and its count is their number.
 3. A marker that's too late for the retained samples is reported as missed, and no other marker is.
 4. Overlapping trials each get their full window, however the recorder splits its samples into messages.
-5. A trial with a lost sample, or with a blink, a jump, a drift or a flat stretch where the setup looks for one, by the setup's limits, is never accepted and never joins an average. A trial with a full window that passes all four checks is never rejected.
+5. A trial with a lost sample, or with a blink, a jump, a drift or a flat stretch on a channel that it keeps and where the setup looks for one, by the setup's limits, is never accepted and never joins an average. A trial with a full window whose kept channels pass all four checks is rejected just when too little remains, as README.md defines that.
 6. Every marker gets exactly one answer, if the recorder ends its session.
 7. "Enough" is said once, as soon as every condition has the trials that it wants, and never before.
-8. With `flat_samples` at the trial size and `drift` off, a full window is rejected just for a channel that's flat throughout, a jump or a blink.
+8. With `flat_samples` at the trial size and `drift` off, a full window that leaves nothing out is rejected just for a channel that's flat throughout, a jump or a blink.
+9. A trial leaves out just the channels that are excluded at some sample of its window, going by the messages taken before it's answered. An answer that was given stands, and so does its part in an average.
+10. Whatever valid readings a left-out channel has, they change nothing in that trial's answer, or in what the trial adds to an average.
 
 ## Other rules that a user would notice
 - Readings and limits are rounded to the nearest nanovolt as they come in. Each mean (the reference, the baseline and an average) is rounded to the nearest nanovolt too, with a half going up.
@@ -20,13 +22,15 @@ None.
 - Averaging goes on after `enough`. Later trials join their condition's average until the recorder ends the session.
 - A marker that repeats an earlier one's sample and condition is refused, even if that one was missed or rejected. Two conditions may share a sample.
 - Samples can't go back or be sent again. A block with any fault is refused whole, so its samples count as lost unless it's corrected before the next block.
-- One unreadable value costs its whole block, even on an unchecked channel. That's a NaN, an infinity, a `null` or a reading over 10 V. For `NaN`, `Infinity` or `-Infinity`, in any message, the error says that a number must be finite, and to skip a lost sample's number.
+- One unreadable value costs its whole block, even on an unchecked or excluded channel. That's a NaN, an infinity, a `null` or a reading over 10 V. For `NaN`, `Infinity` or `-Infinity`, in any message, the error says that a number must be finite, and to skip a lost sample's number.
 - Sample numbers run from 0 to 999,999,999,999,999, and a stream may start at any of them. Skipped numbers count toward `retain`. A block with no rows does nothing, and gets no error even if its `first` is an old sample.
 - Samples may skip ahead any distance.
 - A window that reaches back before the stream's first sample is incomplete, unless its marker is also late enough to be missed.
 - Markers that come due together are answered in the order of their samples, and then of their arrival.
 - An unknown field is refused, and so is a blank line. So is a setup that names a channel twice in one list, has a blink channel that's unchecked, or looks for blinks only on its lone reference.
 - A jump, a blink or a drift on a lone reference is reported on the other channels, and not on the reference.
+- Any channel may be excluded, even an essential one, and any may be essential, even an unchecked one.
+- An `exclude` or a `restore` that changes nothing counts toward the 10,000, and one that's refused doesn't. Once they're used up, a channel that's excluded stays so for the rest of the session.
 - Sample numbers and counts are written as plain digits, so `2.0` and `1e3` are refused.
 - A line counts only once its line feed has come, even if it's the last one, such as `end`.
 - A connection may be silent for a minute before its setup or in the middle of a line, and for an hour between messages. One that takes none of its replies for a minute is dropped.
