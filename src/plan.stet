@@ -33,6 +33,7 @@ pub data Setup is Json {
   drift: SentLimit? = 300.0,
   unchecked: List<Name> = [],
   blink_channels: List<Name>? = none,  // none stands for every channel that's checked
+  essential: List<Name> = [],
 }
 
 pub data Condition { name: Name, wanted: TrialCount }
@@ -41,6 +42,7 @@ pub data Condition { name: Name, wanted: TrialCount }
 pub type Plan {
   pub readonly channels: List<Name>,
   pub readonly reference: List<Size>,  // the positions of the channels whose mean is subtracted
+  pub readonly essential: List<Size>,  // the positions of those that every trial has to keep
   pub readonly before: SampleCount,    // the samples of a trial that come before its marker
   pub readonly after: SampleCount,     // the marker's own sample, and those that follow it
   pub readonly retain: SampleCount,    // how many of the latest samples are kept for late markers
@@ -51,6 +53,7 @@ pub type Plan {
     and conditions.size >= 1
     and before + after <= retain
     and every channel in reference { channel < channels.size }
+    and every channel in essential { channel < channels.size }
     and criteria.fits(channels.size)
     and 2 <= criteria.flat_samples <= before + after
   claim @channels.all_distinct(name => name) and @conditions.all_distinct(each => each.name)
@@ -87,6 +90,7 @@ pub spec fn Setup.is_valid(self) -> Bool {
     and @before + @after <= @retain
     and @channels.all_distinct(name => name)
     and is_choice_of(@reference, @channels)
+    and is_choice_of(@essential, @channels)
     and @has_valid_checks()
 }
 
@@ -126,6 +130,8 @@ pub spec fn Plan.is_for(self, setup: Setup) -> Bool {
     and @retain == setup.retain
     and @reference.size == setup.reference.size
     and (every at, channel in @reference { @channels[channel] == setup.reference[at] })
+    and @essential.size == setup.essential.size
+    and (every at, channel in @essential { @channels[channel] == setup.essential[at] })
     and @conditions.size == setup.conditions.size
     and (every at, entry in setup.conditions.entry_list() {
       @conditions[at].name == entry.key and @conditions[at].wanted == entry.value
@@ -157,7 +163,9 @@ pub fn Plan.new(setup: Setup) -> Plan fails BadSetup {
 
   reference = positions(channels, setup.reference, "reference")
   proof pigeonhole_in_range(reference, channel => channel, 0, channels.size)
-  Plan { channels, reference, before, after, retain, conditions, criteria: setup.criteria() }
+  essential = positions(channels, setup.essential, "essential")
+  criteria = setup.criteria()
+  Plan { channels, reference, essential, before, after, retain, conditions, criteria }
 }
 
 fn Setup.criteria(self) -> Criteria fails BadSetup {

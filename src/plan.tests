@@ -32,6 +32,15 @@ test "the reference is made of different channels" {
     == "reference names a channel twice"
 }
 
+test "the essential channels are different channels, and there are none unless they're named" {
+  plain = setup(3, 1, 2)
+  expect Plan(plain).essential == []
+  expect Plan(Setup { ..plain, essential: ["n2", "n0"], unchecked: ["n2"] }).essential == [2, 0]
+  expect problem(Setup { ..plain, essential: ["Fz"] })
+    == "essential names Fz, which isn't a channel"
+  expect problem(Setup { ..plain, essential: ["n1", "n1"] }) == "essential names a channel twice"
+}
+
 test "every channel is checked for everything, unless the setup says otherwise" {
   plain = setup(3, 1, 2)
   expect Plan(plain).criteria == Criteria {
