@@ -36,23 +36,26 @@ spec fn has_swing(wave: [Int], limit: Size?) -> Bool {
 }
 
 // Flatness is judged on the readings. Once the reference is subtracted, a dead electrode carries
-// the reference's signal, and a lone reference channel is all zeros.
+// the reference's signal, and a lone reference channel is all zeros. A left-out channel shows
+// nothing.
 pub spec fn Criteria.shows(
   self,
   artifact: Artifact,
   channel: Int,
-  window: [List<Reading>],
-  waves: [Wave],
+  window: [List<Reading>?],
+  waves: [Wave?],
 ) -> Bool {
-  0 <= channel < min(window.size, waves.size) and match artifact {
-    :flat => @checked.has(channel) and has_flat_stretch(window[channel], @flat_samples, @flat)
-    :jump => @checked.has(channel) and has_jump(waves[channel], @jump)
-    :blink => @blink_channels.has(channel) and has_swing(waves[channel], @blink)
-    :drift => @checked.has(channel) and has_swing(waves[channel], @drift)
+  some(some(readings)) = window.get(channel) else return false
+  some(some(wave)) = waves.get(channel) else return false
+  match artifact {
+    :flat => @checked.has(channel) and has_flat_stretch(readings, @flat_samples, @flat)
+    :jump => @checked.has(channel) and has_jump(wave, @jump)
+    :blink => @blink_channels.has(channel) and has_swing(wave, @blink)
+    :drift => @checked.has(channel) and has_swing(wave, @drift)
   }
 }
 
-pub spec fn Criteria.is_clean(self, window: [List<Reading>], waves: [Wave]) -> Bool {
+pub spec fn Criteria.is_clean(self, window: [List<Reading>?], waves: [Wave?]) -> Bool {
   every channel in 0..window.size {
     not @shows(:flat, channel, window, waves)
       and not @shows(:jump, channel, window, waves)
@@ -65,8 +68,8 @@ pub spec fn Criteria.is_clean(self, window: [List<Reading>], waves: [Wave]) -> B
 pub spec fn Criteria.is_reported(
   self,
   found: Finding,
-  window: [List<Reading>],
-  waves: [Wave],
+  window: [List<Reading>?],
+  waves: [Wave?],
 ) -> Bool {
   not found.channels.is_empty()
     and found.channels.all(channel => channel < window.size)
@@ -81,29 +84,38 @@ pub spec fn Criteria.is_reported(
 // Returns the first kind of artifact that the trial has, with every channel that shows it.
 pub fn Criteria.inspect(self, window: Window, waves: Trial) -> Finding? {
   require @fits(window.size) and waves.size == window.size
-  proved require every readings in window { 2 <= @flat_samples <= readings.size }
-  proved require every wave in waves { wave.size >= 1 }
+  proved require every place in window {
+    if place is some(readings) { 2 <= @flat_samples <= readings.size }
+  }
+
+  proved require every place in waves {
+    if place is some(wave) { wave.size >= 1 }
+  }
+
   claim (result is none) == @is_clean(window, waves)
   claim if result is some(found) { @is_reported(found, window, waves) }
 
   if @flat is some(limit) {
-    channels = @checked.filter(channel => goes_flat(window[channel], @flat_samples, limit))
+    channels = @checked.filter(
+      channel => window[channel] is some(readings) and goes_flat(readings, @flat_samples, limit)
+    )
     if not channels.is_empty() { return Finding { artifact: :flat, channels } }
   }
 
   prove every channel in 0..window.size { not @shows(:flat, channel, window, waves) }
   if @jump is some(limit) {
-    channels = @checked.filter(channel => steps_over(waves[channel], limit))
+    channels = @checked.filter(channel => waves[channel] is some(wave) and steps_over(wave, limit))
     if not channels.is_empty() { return Finding { artifact: :jump, channels } }
   }
 
   if @blink is some(limit) {
-    channels = @blink_channels.filter(channel => swing(waves[channel]) > limit)
+    channels =
+      @blink_channels.filter(channel => waves[channel] is some(wave) and swing(wave) > limit)
     if not channels.is_empty() { return Finding { artifact: :blink, channels } }
   }
 
   if @drift is some(limit) {
-    channels = @checked.filter(channel => swing(waves[channel]) > limit)
+    channels = @checked.filter(channel => waves[channel] is some(wave) and swing(wave) > limit)
     if not channels.is_empty() { return Finding { artifact: :drift, channels } }
   }
 

@@ -17,7 +17,8 @@ const long_calm: List<Reading> = [0, 5, 0, 5, 0, 5]
 
 // With no reference, leveling makes no difference to any check.
 fn found(window: Window, by: Criteria = criteria) -> Text {
-  finding = by.inspect(window, trial.of(window, [], 1)) else return "clean"
+  size = window[0]?.size else panic("the first channel is kept")
+  finding = by.inspect(window, trial.of(window, [], 1, size)) else return "clean"
   "{finding.artifact.name} {finding.channels}"
 }
 
@@ -38,6 +39,11 @@ test "only the chosen channels are checked" {
   expect found([blinking, calm, each(dead, popping, blinking)]) == "clean"
 }
 
+test "a left-out channel is passed over, and the others are still checked" {
+  expect found([calm, none]) == "clean"
+  expect found([popping, none]) == "jump [0]"
+}
+
 test "a check can be turned off" {
   expect found([dead, calm], Criteria { ..criteria, flat: none }) == "clean"
   expect found([popping, calm], Criteria { ..criteria, jump: none }) == "clean"
@@ -53,9 +59,9 @@ test "every checked channel can drift, even with the other checks off" {
 
 test "a dead electrode can't hide behind the reference, and a healthy reference isn't flat" {
   healthy: Window = [[0, 3, 7, 4], calm]
-  expect criteria.inspect(healthy, trial.of(healthy, [1], 1)) is none
+  expect criteria.inspect(healthy, trial.of(healthy, [1], 1, 4)) is none
 
   loose: Window = [dead, calm]
-  expect criteria.inspect(loose, trial.of(loose, [1], 1))
+  expect criteria.inspect(loose, trial.of(loose, [1], 1, 4))
     == Finding { artifact: :flat, channels: [0] }
 }

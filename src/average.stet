@@ -1,6 +1,6 @@
 // The running average of one condition's trials.
 import ./plan { max_markers }
-import ./trial { Trial, Wave, has_shape, max_level }
+import ./trial { Trial, Wave, has_shape, keeps, max_level }
 import ./volts { mean, nearest }
 
 // It keeps exact sums and rounds only when it's read, so errors don't build up. A million trials of
@@ -9,24 +9,34 @@ pub type Average {
   pub readonly channels: Size,
   pub readonly size: Size,
   pub readonly count: Size = 0,
+  pub readonly counts: List<Size>,  // how many of the trials kept each channel
   pub readonly trials: ProofOnly<List<Trial>> = proof_only([]),
   sums: List<List<Int>>,
 }
-  claim @count == @trials.size <= max_markers and has_shape(@sums, @channels, @size)
+  claim @count == @trials.size <= max_markers
+  claim @sums.size == @channels and @counts.size == @channels
+  claim every channel, count in @counts { count == keeping(@trials, channel).size <= @count }
   claim every channel, sums in @sums {
-    every at, sum in sums {
-      sum == total(@trials, channel, at) and sum.abs() <= @count * max_level
+    sums.size == @size and every at, sum in sums {
+      sum == total(@trials, channel, at) and sum.abs() <= @counts[channel] * max_level
     }
   }
 
+pub spec fn keeping(trials: [Trial], channel: Int) -> [Trial] {
+  trials.filter(waves => keeps(waves, channel))
+}
+
 spec fn total(trials: [Trial], channel: Int, at: Int) -> Int {
-  trials.sum(waves => waves.get(channel)?.get(at) else 0)
+  keeping(trials, channel).sum(waves => {
+    if waves.get(channel) is some(some(wave)) { wave.get(at) else 0 } else { 0 }
+  })
 }
 
 pub fn Average.new(channels: Size, size: Size) -> Average {
   claim result.channels == channels and result.size == size and result.count == 0
 
-  Average { channels, size, sums: List.filled(channels, List.filled(size, 0)) }
+  sums = List.filled(channels, List.filled(size, 0))
+  Average { channels, size, counts: List.filled(channels, 0), sums }
 }
 
 pub fn Average.add(edit self, waves: Trial) {
@@ -36,25 +46,35 @@ pub fn Average.add(edit self, waves: Trial) {
   claim @channels == old @channels and @size == old @size
 
   @sums = List.filled_by(@channels, channel => {
-    List.filled_by(@size, at => @sums[channel][at] + waves[channel][at])
+    wave = waves[channel] else return @sums[channel]
+    List.filled_by(@size, at => @sums[channel][at] + wave[at])
+  })
+
+  @counts = List.filled_by(@channels, channel => {
+    @counts[channel] + if waves[channel] is none { 0 } else { 1 }
   })
 
   @count += 1
   @trials = proof_only(@trials + [waves])
 }
 
-// The mean of the trials so far, to the nearest nanovolt.
+// The mean of the trials so far that kept the channel, to the nearest nanovolt.
 pub spec fn Average.mean_at(self, channel: Int, at: Int) -> Int {
-  nearest(total(@trials, channel, at), max(@trials.size, 1))
+  nearest(total(@trials, channel, at), max(keeping(@trials, channel).size, 1))
 }
 
-pub fn Average.waves(self) -> List<Wave> {
-  require @count >= 1
+pub fn Average.waves(self) -> List<Wave?> {
   claim never panics
   claim has_shape(result, @channels, @size)
-  claim every channel, wave in result {
-    every at, value in wave { value == @mean_at(channel, at) }
+  claim every channel, place in result { (place is none) == keeping(@trials, channel).is_empty() }
+  claim every channel, place in result {
+    if place is some(wave) {
+      every at, value in wave { value == @mean_at(channel, at) }
+    }
   }
 
-  @sums.map(sums => sums.map(sum => mean(sum, @count)))
+  List.filled_by(@channels, channel => {
+    count = @counts[channel]
+    if count == 0 { none } else { @sums[channel].map(sum => mean(sum, count)) }
+  })
 }

@@ -12,3 +12,12 @@ test "rounding errors don't build up" {
   for _ in 0..600 { average.add([[5]]) }
   expect average.waves() == [[3]]
 }
+
+test "each channel is averaged over the trials that kept it" {
+  var average = Average(3, 1)
+  average.add([[1], none, none])
+  average.add([[2], [10], none])
+  average.add([[9], [15], none])
+  expect average.waves() == [[4], [13], none]
+  expect average.count == 3 and average.counts == [3, 2, 0]
+}

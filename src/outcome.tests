@@ -25,6 +25,7 @@ test "under any setup that's accepted, a large blink on a named blink channel sp
     var samples = Recording(channels.size, 2)
     samples.add(0, [0, 0, 0])
     samples.add(1, channels.map(name => Reading(if name == blinking { 400_000 } else { 0 })))
-    expect judge(agreed, samples, 1) is :spoiled(Finding { artifact: :blink, .. })
+    expect judge(agreed, samples, Exclusions(channels.size), 1)
+      is :spoiled(Finding { artifact: :blink, .. })
   }
 }

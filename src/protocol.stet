@@ -1,5 +1,6 @@
 // The messages of the protocol. Each is a JSON object on a line of its own, named by its "type".
 import json { Json }
+import ./average { keeping }
 import ./plan { Name, Plan, Setup }
 import ./recording { Row, SampleNumber }
 import ./session { Answer, Session, tally }
@@ -28,8 +29,8 @@ pub type Reply =
 pub Reply is Json { tag = :member("type") }
 
 pub data Ready { trial_size: Size }
-pub data Trial { sample: SampleNumber, condition: Name, values: List<List<Microvolts>> }
-pub data Average { condition: Name, trials: Size, values: List<List<Microvolts>> }
+pub data Trial { sample: SampleNumber, condition: Name, values: List<List<Microvolts>?> }
+pub data Average { condition: Name, trials: Size, values: List<List<Microvolts>?> }
 pub data Rejected { sample: SampleNumber, condition: Name, reason: Text, channels: List<Name> }
 pub data Status { next_sample: Size, waiting: Size, enough: Bool, conditions: Map<Name, Counts> }
 pub data Counts { wanted: Size, accepted: Size, rejected: Size, missed: Size }
@@ -114,8 +115,11 @@ pub spec fn Reply.gives_average(self, session: Session, condition: Int) -> Bool 
     and sent.condition == session.plan.conditions[condition].name
     and sent.trials == running.trials.size
     and has_shape(sent.values, session.plan.channels.size, session.plan.before + session.plan.after)
-    and every channel, wave in sent.values {
-      every at, value in wave { value.units == running.mean_at(channel, at) }
+    and every channel, place in sent.values {
+      (place is none) == keeping(running.trials, channel).is_empty()
+        and if place is some(wave) {
+          every at, value in wave { value.units == running.mean_at(channel, at) }
+        }
     }
 }
 
@@ -132,16 +136,21 @@ pub fn average(session: Session, condition: Size) -> Reply {
   })
 }
 
-pub spec fn is_in_microvolts(sent: [List<Microvolts>], waves: [Wave]) -> Bool {
-  sent.size == waves.size and every channel, wave in waves {
-    sent[channel].size == wave.size and every at, value in wave { sent[channel][at].units == value }
+pub spec fn is_in_microvolts(sent: [List<Microvolts>?], waves: [Wave?]) -> Bool {
+  sent.size == waves.size and every channel, place in waves {
+    match place {
+      none => sent[channel] is none
+      some(wave) => sent[channel] is some(values)
+        and values.size == wave.size
+        and every at, value in wave { values[at].units == value }
+    }
   }
 }
 
-fn in_microvolts(waves: [Wave]) -> List<List<Microvolts>> {
+fn in_microvolts(waves: [Wave?]) -> List<List<Microvolts>?> {
   claim is_in_microvolts(result, waves)
 
-  waves.map(wave => wave.map(value => volts.to_microvolts(value)))
+  waves.map(place => place.map(wave => wave.map(value => volts.to_microvolts(value))))
 }
 
 pub spec fn Status.describes(self, session: Session) -> Bool {

@@ -9,8 +9,9 @@ pub type SampleNumber = Int where 0 <= it <= max_sample_number
 // Every channel's reading at one sample.
 pub type Row = List<Reading>
 
-// A stretch of the recording, as a list of readings for each channel.
-pub type Window = List<List<Reading>>
+// A stretch of the recording, as a list of readings for each channel, or none for one that's left
+// out. What's made from a window therefore can't depend on a left-out channel's readings.
+pub type Window = List<List<Reading>?>
 
 data Slot { number: SampleNumber, row: Row }
 
@@ -83,21 +84,26 @@ pub spec fn Recording.has_all(self, start: Int, size: Int) -> Bool {
   every number in start..start + size { @get(number) is not none }
 }
 
-// Whether `window` is exactly the `size` samples from `start` on.
-pub spec fn Recording.holds(self, start: Int, size: Int, window: [List<Reading>]) -> Bool {
-  window.size == @channels and every channel, readings in window {
-    readings.size == size and every at, reading in readings {
-      @get(start + at) is some(row) and reading == row[channel]
+// Whether `window` is exactly the `size` samples from `start` on, on each channel that it keeps.
+pub spec fn Recording.holds(self, start: Int, size: Int, window: [List<Reading>?]) -> Bool {
+  window.size == @channels and every channel, place in window {
+    if place is some(readings) {
+      readings.size == size and every at, reading in readings {
+        @get(start + at) is some(row) and reading == row[channel]
+      }
     }
   }
 }
 
 // Copies `size` samples from `start` on, or returns none unless they're all there.
-pub fn Recording.window(self, start: Int, size: Size) -> Window? {
-  proved require start <= max_sample_number
+pub fn Recording.window(self, start: Int, size: Size, left_out: [Bool]) -> Window? {
+  proved require start <= max_sample_number and left_out.size == @channels
   claim never panics
   claim (result is not none) == @has_all(start, size)
   claim if result is some(window) { @holds(start, size, window) }
+  claim if result is some(window) {
+    every channel, place in window { (place is none) == left_out[channel] }
+  }
 
   for number in start..start + size {
     invariant @has_all(start, number - start)
@@ -105,8 +111,11 @@ pub fn Recording.window(self, start: Int, size: Size) -> Window? {
     if @get(number) is none { return none }
   }
 
-  List.filled_by(@channels, channel => List.filled_by(size, at => {
-    row = @get(start + at) else panic("every sample was just found")
-    row[channel]
-  }))
+  List.filled_by(@channels, channel => {
+    if left_out[channel] { return none }
+    List.filled_by(size, at => {
+      row = @get(start + at) else panic("every sample was just found")
+      row[channel]
+    })
+  })
 }

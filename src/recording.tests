@@ -34,7 +34,8 @@ test "a long gap leaves only the newest sample" {
 
 test "a window is whole, or there's none" {
   recording = recording_of(5, [0, 1, 2, 3, 5, 6])
-  expect recording.window(2, 2) == some([[20, 30]])
-  expect recording.window(5, 2) == some([[50, 60]])
-  expect recording.window(each(1, 3, 4, 6), 2) is none
+  expect recording.window(2, 2, [false]) == some([[20, 30]])
+  expect recording.window(5, 2, [false]) == some([[50, 60]])
+  expect recording.window(5, 2, [true]) == some([none])
+  expect recording.window(each(1, 3, 4, 6), 2, [each(false, true)]) is none
 }

@@ -1,5 +1,6 @@
 // One recording session, and its rules. Nothing here waits or does any input or output.
 import ./average { Average }
+import ./exclusions { Exclusions }
 import ./outcome { Outcome, judge }
 import ./plan { Plan, max_markers }
 import ./recording { Recording, Row, SampleNumber, max_sample_number }
@@ -28,6 +29,7 @@ pub spec fn tally(verdicts: [Verdict], condition: Int, fate: Fate) -> Int {
 pub type Session {
   pub readonly plan: Plan,
   pub readonly recording: Recording,
+  pub readonly exclusions: Exclusions,
   pub readonly averages: List<Average>,     // one for each condition
   pub readonly losses: List<Losses>,        // one for each condition
   pub readonly waiting: List<Marker> = [],  // markers that have no answer yet, earliest first
@@ -36,6 +38,7 @@ pub type Session {
   pub readonly verdicts: ProofOnly<List<Verdict>> = proof_only([]),  // in the order they were given
 }
   claim @recording.channels == @plan.channels.size and @recording.retain() == @plan.retain
+  claim @exclusions.channels() == @plan.channels.size
   claim @averages.size == @plan.conditions.size and every average in @averages {
     average.channels == @plan.channels.size and average.size == @plan.before + @plan.after
   }
@@ -115,11 +118,13 @@ pub fn Session.new(take plan: Plan) -> Session {
     and result.recording.next == 0
   claim result.seen.is_empty() and result.verdicts.is_empty() and not result.has_ended
   claim every average in result.averages { average.count == 0 }
-  claim not result.has_enough()
+  claim not result.has_enough() and result.exclusions.is_empty()
 
   recording = Recording(plan.channels.size, plan.retain)
+  exclusions = Exclusions(plan.channels.size)
   averages = List.filled(plan.conditions.size, Average(plan.channels.size, plan.trial_size()))
-  Session { plan, recording, averages, losses: List.filled(plan.conditions.size, Losses {}) }
+  losses = List.filled(plan.conditions.size, Losses {})
+  Session { plan, recording, exclusions, averages, losses }
 }
 
 // Whether each row has a number that's new and in range, and a reading for each channel.
@@ -289,7 +294,7 @@ pub fn Session.next_answer(edit self) -> Answer? {
   }
 
   claim if result is some(answer) {
-    answer.outcome == judge(@plan, @recording, answer.marker.sample)
+    answer.outcome == judge(@plan, @recording, @exclusions, answer.marker.sample)
   }
 
   // However long it waited, and whatever overlaps it, a marker gets every sample that was sent.
@@ -320,7 +325,7 @@ pub fn Session.next_answer(edit self) -> Answer? {
   if not @has_answer() { return none }
   had_enough = @has_enough()
   marker = @waiting.remove(0)
-  outcome = judge(@plan, @recording, marker.sample)
+  outcome = judge(@plan, @recording, @exclusions, marker.sample)
   match outcome {
     :accepted(waves) => @averages[marker.condition].add(waves)
     :spoiled(_) | :incomplete => @losses[marker.condition].rejected += 1
