@@ -5,7 +5,7 @@ import ./plan { Plan }
 import ./recording { Recording, SampleNumber }
 import ./trial { Trial, has_shape, is_trial_of, keeps }
 
-pub type Outcome = accepted(Trial) | spoiled(Finding) | incomplete
+pub type Outcome = accepted(Trial) | spoiled(Finding) | excluded(channels: List<Size>) | incomplete
 
 pub fn judge(
   plan: Plan,
@@ -36,6 +36,27 @@ pub fn judge(
     }
   }
 
+  // Nothing joins an average without an essential channel, with one mastoid for two, or
+  // without being looked at for blinks.
+  claim if result is :accepted(waves) {
+    (every channel in plan.essential { keeps(waves, channel) })
+      and (if plan.reference.size <= 2 { plan.reference.all(channel => keeps(waves, channel)) })
+      and if plan.criteria.blink is not none and not plan.criteria.blink_channels.is_empty() {
+        plan.criteria.blink_channels.any(channel => keeps(waves, channel))
+      }
+  }
+
+  // It's rejected as excluded just when its window is full and too little remains, and the
+  // rejection lists all that it leaves out.
+  claim (result is :excluded(_))
+    == (recording.has_all(start, size) and not enough_remains(plan, left_out))
+  claim if result is :excluded(channels) {
+    channels.all(channel => channel < plan.channels.size)
+      and every channel in 0..plan.channels.size {
+        channels.has(channel) == exclusions.leaves_out(channel, start, start + size)
+      }
+  }
+
   // Whatever the other checks and the blink channels are, no checked channel brings an average a
   // value that's further from its baseline than the limit on drift.
   claim if result is :accepted(waves) and plan.criteria.drift is some(limit) {
@@ -64,10 +85,43 @@ pub fn judge(
 
   is_out = exclusions.left_out(marker - plan.before, marker + plan.after)
   window = recording.window(marker - plan.before, plan.trial_size(), is_out) else return :incomplete
+  if too_little_remains(plan, is_out) {
+    return :excluded(List.filled_by(is_out.size, at => Size(at)).filter(at => is_out[at]))
+  }
+
   waves = trial.of(window, plan.reference, plan.before, plan.trial_size())
   if plan.criteria.inspect(window, waves) is some(finding) {
     :spoiled(finding)
   } else {
     :accepted(waves)
   }
+}
+
+spec fn enough_remains(plan: Plan, left_out: [Bool]) -> Bool {
+  watched = plan.criteria.blink_channels
+  left_out.size == plan.channels.size
+    and left_out.has(false)
+    and plan.essential.all(channel => not left_out[channel])
+    and (plan.reference.is_empty()
+      or 2 * plan.reference.count(channel => not left_out[channel]) > plan.reference.size)
+    and (plan.criteria.blink is none
+      or watched.all(channel => not left_out[channel])
+      or watched.any(channel => not left_out[channel] and plan.reference != [channel]))
+}
+
+fn too_little_remains(plan: Plan, left_out: [Bool]) -> Bool {
+  proved require left_out.size == plan.channels.size
+  claim result == not enough_remains(plan, left_out)
+
+  lost_references = plan.reference.count(channel => left_out[channel])
+
+  // A lone reference is all zeros, so it can't stand in for another blink channel.
+  watched = plan.criteria.blink_channels
+  hides_blinks = watched.any(channel => left_out[channel])
+    and watched.all(channel => left_out[channel] or plan.reference == [channel])
+
+  plan.essential.any(channel => left_out[channel])
+    or left_out.all(is_out => is_out)
+    or (not plan.reference.is_empty() and 2 * lost_references >= plan.reference.size)
+    or (plan.criteria.blink is not none and hides_blinks)
 }

@@ -80,16 +80,23 @@ pub spec fn Reply.gives(self, answer: Answer, plan: Plan) -> Bool {
       and sent.sample == sample
       and sent.condition == condition.name
       and sent.reason == finding.artifact.name
-      and sent.channels.size == finding.channels.size
-      and every at, channel in finding.channels {
-        plan.channels.get(channel) == some(sent.channels[at])
-      }
+      and sent.names(finding.channels, plan)
+    :excluded(channels) => self is :rejected(sent)
+      and sent.sample == sample
+      and sent.condition == condition.name
+      and sent.reason == "excluded"
+      and sent.names(channels, plan)
     :incomplete => self is :rejected(sent)
       and sent.sample == sample
       and sent.condition == condition.name
       and sent.reason == "incomplete"
       and sent.channels.is_empty()
   }
+}
+
+pub spec fn Rejected.names(self, channels: [Size], plan: Plan) -> Bool {
+  @channels.size == channels.size
+    and every at, channel in channels { plan.channels.get(channel) == some(@channels[at]) }
 }
 
 pub fn answer(plan: Plan, answer: Answer) -> Reply {
@@ -104,6 +111,10 @@ pub fn answer(plan: Plan, answer: Answer) -> Reply {
     :spoiled(finding) => {
       channels = finding.channels.map(channel => plan.channels[channel])
       :rejected(Rejected { sample, condition, reason: finding.artifact.name, channels })
+    }
+    :excluded(left_out) => {
+      channels = left_out.map(channel => plan.channels[channel])
+      :rejected(Rejected { sample, condition, reason: "excluded", channels })
     }
     :incomplete => :rejected(Rejected { sample, condition, reason: "incomplete", channels: [] })
   }

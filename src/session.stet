@@ -18,7 +18,7 @@ pub data Verdict { marker: Marker, fate: Fate }
 pub spec fn fate_of(outcome: Outcome) -> Fate {
   match outcome {
     :accepted(_) => :accepted
-    :spoiled(_) | :incomplete => :rejected
+    :spoiled(_) | :excluded(_) | :incomplete => :rejected
   }
 }
 
@@ -82,10 +82,11 @@ pub data Answer { marker: Marker, outcome: Outcome, makes_enough: Bool }
 
 // Whether the plan has the condition and the channels that the answer names.
 pub spec fn Answer.fits(self, plan: Plan) -> Bool {
-  @marker.condition < plan.conditions.size
-    and if @outcome is :spoiled(finding) {
-      every channel in finding.channels { channel < plan.channels.size }
-    }
+  @marker.condition < plan.conditions.size and match @outcome {
+    :spoiled(finding) => every channel in finding.channels { channel < plan.channels.size }
+    :excluded(channels) => every channel in channels { channel < plan.channels.size }
+    :accepted(_) | :incomplete => true
+  }
 }
 
 // A message that's refused changes nothing.
@@ -328,7 +329,7 @@ pub fn Session.next_answer(edit self) -> Answer? {
   outcome = judge(@plan, @recording, @exclusions, marker.sample)
   match outcome {
     :accepted(waves) => @averages[marker.condition].add(waves)
-    :spoiled(_) | :incomplete => @losses[marker.condition].rejected += 1
+    :spoiled(_) | :excluded(_) | :incomplete => @losses[marker.condition].rejected += 1
   }
 
   @verdicts = proof_only(@verdicts + [Verdict { marker, fate: fate_of(outcome) }])
