@@ -78,3 +78,22 @@ pub fn Average.waves(self) -> List<Wave?> {
     if count == 0 { none } else { @sums[channel].map(sum => mean(sum, count)) }
   })
 }
+
+// There are counts just when some trial left a channel out, and each is of the trials that kept its
+// channel.
+pub spec fn Average.is_counted_by(self, reported: List<Size>?) -> Bool {
+  is_whole = every channel in 0..@channels { keeping(@trials, channel).size == @trials.size }
+  match reported {
+    none => is_whole
+    some(counts) => not is_whole
+      and counts.size == @channels
+      and every channel, count in counts { count == keeping(@trials, channel).size }
+  }
+}
+
+// Returns none if every trial kept every channel.
+pub fn Average.counts_if_short(self) -> List<Size>? {
+  claim @is_counted_by(result)
+
+  if @counts.all(count => count == @count) { none } else { @counts }
+}

@@ -21,3 +21,14 @@ test "each channel is averaged over the trials that kept it" {
   expect average.waves() == [[4], [13], none]
   expect average.count == 3 and average.counts == [3, 2, 0]
 }
+
+test "the counts are reported once any channel has fewer than all the trials" {
+  var average = Average(2, 1)
+  expect average.counts_if_short() is none
+  average.add([[1], [1]])
+  expect average.counts_if_short() is none
+  average.add([[1], none])
+  expect average.counts_if_short() == some([2, 1])
+  average.add([none, [1]])
+  expect average.counts_if_short() == some([2, 2])
+}

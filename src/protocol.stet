@@ -30,10 +30,17 @@ pub Reply is Json { tag = :member("type") }
 
 pub data Ready { trial_size: Size }
 pub data Trial { sample: SampleNumber, condition: Name, values: List<List<Microvolts>?> }
-pub data Average { condition: Name, trials: Size, values: List<List<Microvolts>?> }
+
+pub data Average {
+  condition: Name,
+  trials: Size,
+  counts: List<Size>?,
+  values: List<List<Microvolts>?>,
+}
+
 pub data Rejected { sample: SampleNumber, condition: Name, reason: Text, channels: List<Name> }
 pub data Status { next_sample: Size, waiting: Size, enough: Bool, conditions: Map<Name, Counts> }
-pub data Counts { wanted: Size, accepted: Size, rejected: Size, missed: Size }
+pub data Counts { wanted: Size, accepted: Size, rejected: Size, missed: Size, counts: List<Size>? }
 pub data Problem { message: Text }
 
 // Unknown fields are refused, so that a misspelled setting can't go unnoticed.
@@ -125,6 +132,7 @@ pub spec fn Reply.gives_average(self, session: Session, condition: Int) -> Bool 
     and session.averages.get(condition) is some(running)
     and sent.condition == session.plan.conditions[condition].name
     and sent.trials == running.trials.size
+    and running.is_counted_by(sent.counts)
     and has_shape(sent.values, session.plan.channels.size, session.plan.before + session.plan.after)
     and every channel, place in sent.values {
       (place is none) == keeping(running.trials, channel).is_empty()
@@ -143,6 +151,7 @@ pub fn average(session: Session, condition: Size) -> Reply {
   :average(Average {
     condition: session.plan.conditions[condition].name,
     trials: running.count,
+    counts: running.counts_if_short(),
     values: in_microvolts(running.waves()),
   })
 }
@@ -175,6 +184,7 @@ pub spec fn Status.describes(self, session: Session) -> Bool {
         and counts.accepted == tally(session.verdicts, at, :accepted)
         and counts.rejected == tally(session.verdicts, at, :rejected)
         and counts.missed == tally(session.verdicts, at, :missed)
+        and session.averages[at].is_counted_by(counts.counts)
     }
 }
 
@@ -192,6 +202,7 @@ pub fn status(session: Session) -> Status {
       accepted: session.averages[at].count,
       rejected: session.losses[at].rejected,
       missed: session.losses[at].missed,
+      counts: session.averages[at].counts_if_short(),
     }
   }
 
