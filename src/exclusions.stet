@@ -1,6 +1,8 @@
 // Which channels are set aside, and at which samples.
 import ./recording { SampleNumber, max_sample_number }
 
+pub const max_changes = 10_000
+
 // The samples from `start` up to `end`.
 data Span { start: Size, end: Size } where start < end
 
@@ -38,7 +40,10 @@ fn Timeline.has_any(self, start: Int, end: Int) -> Bool {
   first.start < end
 }
 
-pub type Exclusions { timelines: List<Timeline> }
+pub type Exclusions {
+  pub readonly changes: Size = 0,  // how many have been applied
+  timelines: List<Timeline>,
+}
 
 pub fn Exclusions.new(channels: Size) -> Exclusions {
   claim result.channels() == channels and result.is_empty()
@@ -54,7 +59,7 @@ pub spec fn Exclusions.has(self, channel: Int, sample: Int) -> Bool {
 }
 
 pub spec fn Exclusions.is_empty(self) -> Bool {
-  every channel: Int {
+  @changes == 0 and every channel: Int {
     every sample: Int { not @has(channel, sample) }
   }
 }
@@ -64,24 +69,27 @@ pub data Change { channel: Size, from: SampleNumber, is_excluded: Bool }
 
 // Whether these are as the change says, and otherwise as they were.
 pub spec fn Exclusions.is_after(self, change: Change, earlier: Exclusions) -> Bool {
-  @channels() == earlier.channels() and every channel in 0..@channels() {
-    every sample: SampleNumber {
-      @has(channel, sample)
-        == if channel == change.channel and sample >= change.from {
-          change.is_excluded
-        } else {
-          earlier.has(channel, sample)
-        }
+  @changes == earlier.changes + 1
+    and @channels() == earlier.channels()
+    and every channel in 0..@channels() {
+      every sample: SampleNumber {
+        @has(channel, sample)
+          == if channel == change.channel and sample >= change.from {
+            change.is_excluded
+          } else {
+            earlier.has(channel, sample)
+          }
+      }
     }
-  }
 }
 
 pub fn Exclusions.apply(edit self, change: Change) {
-  proved require change.channel < @channels()
+  proved require change.channel < @channels() and @changes < max_changes
   claim never panics
   claim @is_after(change, old self)
 
   @timelines[change.channel].set(change.from, change.is_excluded)
+  @changes += 1
 }
 
 pub spec fn Exclusions.leaves_out(self, channel: Int, start: Int, end: Int) -> Bool {

@@ -9,11 +9,20 @@ import ./volts { Microvolts, Reading, SentReading }
 
 pub const max_line_size = 1 << 20
 
-pub type Request = setup(Setup) | samples(Samples) | marker(Marker) | status | end
+pub type Request =
+  | setup(Setup)
+  | samples(Samples)
+  | marker(Marker)
+  | exclude(Change)
+  | restore(Change)
+  | status
+  | end
+
 pub Request is Json { tag = :member("type") }
 
 pub data Samples { first: SampleNumber, rows: List<List<SentReading>> }
 pub data Marker { sample: SampleNumber, condition: Name }
+pub data Change { channel: Name, from: SampleNumber }
 
 pub type Reply =
   | ready(Ready)
@@ -21,6 +30,8 @@ pub type Reply =
   | average(Average)
   | rejected(Rejected)
   | missed(Marker)
+  | excluded(Change)
+  | restored(Change)
   | enough
   | status(Status)
   | summary(Status)

@@ -1,6 +1,6 @@
 // One recording session, and its rules. Nothing here waits or does any input or output.
 import ./average { Average }
-import ./exclusions { Exclusions }
+import ./exclusions { Change, Exclusions, max_changes }
 import ./outcome { Outcome, judge }
 import ./plan { Plan, max_markers }
 import ./recording { Recording, Row, SampleNumber, max_sample_number }
@@ -98,6 +98,8 @@ pub type Refusal =
   | repeated_marker(sample: SampleNumber, name: Text)
   | too_many_markers
   | too_many_waiting
+  | unknown_channel(name: Text)
+  | too_many_changes
 
 pub Refusal is Shown {
   fn text(self) -> Text {
@@ -109,6 +111,8 @@ pub Refusal is Shown {
       :repeated_marker(sample, name) => "the {name} marker at {sample} was already sent"
       :too_many_markers => "a session may have at most {max_markers} markers"
       :too_many_waiting => "at most {max_waiting} markers may wait for their samples"
+      :unknown_channel(name) => "there's no channel named {name}"
+      :too_many_changes => "a session may have at most {max_changes} excludes and restores"
     }
   }
 }
@@ -235,6 +239,28 @@ pub fn Session.add_marker(edit self, sample: SampleNumber, name: Str) -> Arrival
   place = @waiting.find_where(each => each.sample > sample) else @waiting.size
   @waiting.insert(place, marker)
   :in_time
+}
+
+// Returns none if an exclude or a restore has to be refused: its channel is unknown, or it would
+// pass the quota.
+pub spec fn Session.channel_to_change(self, name: Str) -> Size? {
+  channel = @plan.channels.find_where(each => each == name) else return none
+  if @exclusions.changes < max_changes { channel } else { none }
+}
+
+// Excludes or restores a channel. Answers that were given stand, and no marker comes due.
+pub fn Session.change_channel(edit self, name: Str, from: SampleNumber, is_excluded: Bool)
+    fails Refusal {
+  claim identical(self, Session { ..old self, exclusions: @exclusions })
+  claim match (old self).channel_to_change(name) {
+    none => fails and identical(self, old self)
+    some(channel) =>
+      succeeds and @exclusions.is_after(Change { channel, from, is_excluded }, old @exclusions)
+  }
+
+  channel = @plan.channels.find_where(each => each == name) else fail Refusal.unknown_channel(name)
+  if @exclusions.changes >= max_changes { fail Refusal.too_many_changes }
+  @exclusions.apply(Change { channel, from, is_excluded })
 }
 
 // No more samples will come, so every waiting marker is now due.

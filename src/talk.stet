@@ -2,8 +2,9 @@
 import net
 import tasks
 import server/listener { Connection }
+import ./exclusions
 import ./plan { Plan }
-import ./protocol { Marker, Ready, Request, Samples, is_in_nanovolts, max_line_size }
+import ./protocol { Change, Marker, Ready, Request, Samples, is_in_nanovolts, max_line_size }
 import ./recording { Recording }
 import ./session { Answer, Session, Verdict, fate_of }
 import ./transcript { Transcript, adds_an_error, enoughs_in, verdicts_in }
@@ -44,6 +45,7 @@ pub fn handle_connection(edit connection: Connection) {
     last read_request returned some(:setup(setup))
       and session.plan.is_for(setup)
       and session.seen.is_empty()
+      and session.exclusions.is_empty()
       and session.recording.history.is_empty()
   }
 
@@ -100,6 +102,24 @@ fn run_session(edit connection: Connection, edit sent: Transcript, edit session:
 
   claim before read_request(_, _) { read_request never returned some(:end) }
 
+  // The same goes for excludes and restores.
+  claim never uses Session.change_channel except [change_channel]
+  claim before change_channel(_, _, _, change, is_excluded) {
+    if is_excluded {
+      last read_request returned some(:exclude(asked)) and asked == change
+    } else {
+      last read_request returned some(:restore(asked)) and asked == change
+    }
+  }
+
+  claim before read_request(_, _) {
+    after read_request returned some(:exclude(asked)) { change_channel(change: asked) returned _ }
+  }
+
+  claim before read_request(_, _) {
+    after read_request returned some(:restore(asked)) { change_channel(change: asked) returned _ }
+  }
+
   // A status is answered, and a second setup is refused.
   claim before read_request(_, _) {
     after read_request returned some(:status) { send_status returned _ }
@@ -130,6 +150,10 @@ fn run_session(edit connection: Connection, edit sent: Transcript, edit session:
       :setup(_) => sent.refuse(edit connection, "the session is already set up")
       :samples(samples) => add_samples(edit connection, edit sent, edit session, samples)
       :marker(marker) => add_marker(edit connection, edit sent, edit session, marker)
+      :exclude(change) =>
+        change_channel(edit connection, edit sent, edit session, change, is_excluded: true)
+      :restore(change) =>
+        change_channel(edit connection, edit sent, edit session, change, is_excluded: false)
       :status => send_status(edit connection, edit sent, session)
       :end => break
     }
@@ -178,6 +202,7 @@ fn add_samples(
   claim if succeeds { is_caught_up(sent, session) }
   claim identical(session.plan, old session.plan) and session.has_ended == old session.has_ended
   claim identical(session.seen, old session.seen)
+  claim identical(session.exclusions, old session.exclusions)
 
   // A good block is taken whole and without complaint, and a bad one changes nothing.
   claim if succeeds {
@@ -215,6 +240,7 @@ fn add_marker(
   claim if succeeds { is_caught_up(sent, session) }
   claim identical(session.plan, old session.plan) and session.has_ended == old session.has_ended
   claim identical(session.recording, old session.recording)
+  claim identical(session.exclusions, old session.exclusions)
 
   // A good marker is taken without complaint, and a bad one changes nothing.
   claim if succeeds {
@@ -234,6 +260,43 @@ fn add_marker(
   }
 }
 
+fn change_channel(
+  edit connection: Connection,
+  edit sent: Transcript,
+  edit session: Session,
+  change: Change,
+  is_excluded: Bool,
+) {
+  proved require is_caught_up(sent, session)
+  claim if succeeds { is_caught_up(sent, session) }
+  claim identical(session.plan, old session.plan) and session.has_ended == old session.has_ended
+  claim identical(session.recording, old session.recording)
+  claim identical(session.seen, old session.seen)
+
+  // Answers that were given stand, and so does their part in the averages.
+  claim identical(session.verdicts, old session.verdicts)
+  claim identical(session.averages, old session.averages)
+
+  // A good change is made and confirmed, and a bad one changes nothing.
+  claim if succeeds {
+    match (old session).channel_to_change(change.channel) {
+      some(channel) => {
+        made = exclusions.Change { channel, from: change.from, is_excluded }
+        reply: protocol.Reply = if is_excluded { :excluded(change) } else { :restored(change) }
+        session.exclusions.is_after(made, old session.exclusions)
+          and identical(sent.replies, old sent.replies + [reply])
+      }
+      none => identical(session, old session) and adds_an_error(old sent.replies, sent.replies)
+    }
+  }
+
+  session.change_channel(change.channel, change.from, is_excluded) catch refusal {
+    return sent.refuse(edit connection, "{refusal}")
+  }
+
+  sent.send(edit connection, if is_excluded { :excluded(change) } else { :restored(change) })
+}
+
 // Cuts and sends one trial at a time, since thousands of large ones may be due at once.
 fn send_answers(edit connection: Connection, edit sent: Transcript, edit session: Session) {
   proved require sent.agrees_with(session)
@@ -241,6 +304,7 @@ fn send_answers(edit connection: Connection, edit sent: Transcript, edit session
   claim identical(session.plan, old session.plan)
     and identical(session.recording, old session.recording)
   claim identical(session.seen, old session.seen) and session.has_ended == old session.has_ended
+  claim identical(session.exclusions, old session.exclusions)
   claim before send_answer(_, _, _, answer) {
     last Session.next_answer returned some(taken) and taken == answer
   }
