@@ -24,7 +24,7 @@ type Shape {
   drift: Limit,
 } where 1 <= channels.size <= 4 and 1 <= wanted.size <= 3
 
-type Role { is_reference: Bool, checks: Checks }
+type Role { is_reference: Bool, checks: Checks, is_essential: Bool = false }
 type Checks = all | all_but_blinks | unchecked
 type Limit = given(Few) | usual | off
 type Stretch = short(Few) | whole | usual
@@ -46,6 +46,8 @@ type Step =
   | lose(samples: Few)
   | early_marker(by: Few, condition: Few)
   | late_marker(by: Few, and_by: Few, condition: Few)
+  | exclude(channel: Few, back: Few, ahead: Few)
+  | restore(channel: Few, back: Few, ahead: Few)
   | status
   | mistake(Mistake)
 
@@ -56,6 +58,7 @@ type Mistake =
   | loud_block(good_rows: Few)
   | non_finite_block(good_rows: Few, word: Few)
   | unknown_condition
+  | unknown_channel
   | second_setup
   | blank_line
 
@@ -63,6 +66,8 @@ const channel_names: List<Text> = ["A", "B", "C", "D"]
 const condition_names: List<Text> = ["low", "high", "loud"]
 
 type Mark { sample: Int, condition: Size }
+
+type Switch { channel: Size, from: Int, is_off: Bool }
 
 // Voltages are in nanovolts.
 type Model {
@@ -80,7 +85,8 @@ type Model {
   next: Int = 0,
   sent: List<Mark> = [],
   waiting: List<Mark> = [],
-  trials: List<List<List<List<Int>>>> = [[], [], []],  // by condition, trial, channel and sample
+  switches: List<Switch> = [],
+  trials: List<List<List<List<Int>?>>> = [[], [], []],  // by condition, trial, channel and sample
   rejected: List<Mark> = [],
   missed: List<Mark> = [],
   has_said_enough: Bool = false,
@@ -129,8 +135,13 @@ fn spread(values: [Int]) -> Int { values.sorted()[values.size - 1] - values.sort
 
 fn microvolts(nanovolts: Int) -> Text { (F64(nanovolts) / 1000.0).to_fixed(3) }
 
-fn matrix(rows: [List<Int>]) -> Text {
-  "[" + rows.map(row => "[" + row.map(value => microvolts(value)).join(",") + "]").join(",") + "]"
+fn voltages(row: [Int]) -> Text { "[" + row.map(value => microvolts(value)).join(",") + "]" }
+
+fn matrix(rows: [List<Int>]) -> Text { "[" + rows.map(row => voltages(row)).join(",") + "]" }
+
+fn values_field(waves: [List<Int>?]) -> Text {
+  places = waves.map(place => place.map(wave => voltages(wave)) else "null")
+  "\"values\":[{places.join(",")}]"
 }
 
 fn names(positions: [Size]) -> Text { json.encode(positions.map(at => channel_names[at])) }
@@ -157,6 +168,8 @@ fn Model.setup(self) -> Text {
   if @shape.drift is not :usual { fields.push(limit_field("drift", @drift)) }
   unchecked = @channels_where(role => role.checks is :unchecked)
   if not unchecked.is_empty() { fields.push(@list_field("unchecked", unchecked)) }
+  essential = @channels_where(role => role.is_essential)
+  if not essential.is_empty() { fields.push(@list_field("essential", essential)) }
   if @shape.names_blink_channels {
     fields.push(@list_field("blink_channels", @channels_where(role => role.checks is :all)))
   }
@@ -178,6 +191,37 @@ fn Model.reject(edit self, mark: Mark, reason: Str, bad: [Size]) {
   @replies.push(message("rejected", "{mark.fields()},{why}"))
 }
 
+// The latest message that speaks of a sample decides.
+fn Model.is_excluded(self, channel: Size, sample: Int) -> Bool {
+  @switches.last_where(each => each.channel == channel and each.from <= sample)?.is_off else false
+}
+
+fn Model.is_blink_channel(self, channel: Size) -> Bool {
+  checks = @shape.channels[channel].checks
+  checks is :all or (checks is :all_but_blinks and not @shape.names_blink_channels)
+}
+
+fn Model.is_too_much(self, left_out: [Size]) -> Bool {
+  if left_out.any(channel => @shape.channels[channel].is_essential) { return true }
+  if left_out.size == @shape.channels.size { return true }
+
+  reference = @channels_where(role => role.is_reference)
+  gone = left_out.count(channel => reference.has(channel))
+  if gone > 0 and gone >= reference.size - gone { return true }
+
+  var watchers = @channels_where(_ => true).filter(channel => @is_blink_channel(channel))
+  watchers.retain(channel => not left_out.has(channel))
+  if reference is [lone] { watchers.retain(channel => channel != lone) }
+  @blink is not none and watchers.is_empty() and left_out.any(channel => @is_blink_channel(channel))
+}
+
+fn Model.counts_field(self, condition: Size) -> Text {
+  trials = @trials[condition]
+  if trials.all(trial => trial.all(wave => wave is not none)) { return "" }
+  counts = @channels_where(_ => true).map(at => trials.count(trial => trial[at] is not none))
+  ",\"counts\":{json.encode(counts)}"
+}
+
 fn Model.answer(edit self, mark: Mark) {
   var rows = List<List<Int>>()
   for number in mark.sample - @before..mark.sample + @after {
@@ -185,7 +229,12 @@ fn Model.answer(edit self, mark: Mark) {
   }
 
   all = @channels_where(_ => true)
-  reference = @channels_where(role => role.is_reference)
+  left_out = all.filter(channel => {
+    any number in mark.sample - @before..mark.sample + @after { @is_excluded(channel, number) }
+  })
+
+  if @is_too_much(left_out) { return @reject(mark, "excluded", left_out) }
+  reference = @channels_where(role => role.is_reference).filter(at => not left_out.has(at))
   waves = all.map(channel => {
     wave = rows.map(row => {
       row[channel] - if reference.is_empty() { 0 } else { rounded_mean(reference.map(r => row[r])) }
@@ -194,7 +243,8 @@ fn Model.answer(edit self, mark: Mark) {
     wave.map(value => value - rounded_mean(wave[..@before]))
   })
 
-  checked = @channels_where(role => role.checks is not :unchecked)
+  checked =
+    @channels_where(role => role.checks is not :unchecked).filter(at => not left_out.has(at))
   dead = checked.filter(channel => {
     readings = rows.map(row => row[channel])
     @flat is some(limit) and any end in @flat_samples..=rows.size {
@@ -210,23 +260,25 @@ fn Model.answer(edit self, mark: Mark) {
 
   if not popped.is_empty() { return @reject(mark, "jump", popped) }
   blinking = checked.filter(channel => {
-    is_watched = @shape.channels[channel].checks is :all or not @shape.names_blink_channels
-    is_watched and @blink is some(limit) and spread(waves[channel]) > limit
+    @is_blink_channel(channel) and @blink is some(limit) and spread(waves[channel]) > limit
   })
 
   if not blinking.is_empty() { return @reject(mark, "blink", blinking) }
   drifting = checked.filter(channel => @drift is some(limit) and spread(waves[channel]) > limit)
   if not drifting.is_empty() { return @reject(mark, "drift", drifting) }
 
-  @trials[mark.condition].push(waves)
+  kept = all.map(channel => if left_out.has(channel) { none } else { some(copy waves[channel]) })
+  @trials[mark.condition].push(kept)
   trials = @trials[mark.condition]
-  means = all.map(channel => {
-    List.filled_by(rows.size, at => rounded_mean(trials.map(trial => trial[channel][at])))
+  means: List<List<Int>?> = all.map(channel => {
+    behind = trials.filter_map(trial => copy trial[channel])
+    if behind.is_empty() { return none }
+    List.filled_by(rows.size, at => rounded_mean(behind.map(wave => wave[at])))
   })
 
   count = "\"condition\":\"{condition_names[mark.condition]}\",\"trials\":{trials.size}"
-  @replies.push(message("trial", "{mark.fields()},\"values\":{matrix(waves)}"))
-  @replies.push(message("average", "{count},\"values\":{matrix(means)}"))
+  @replies.push(message("trial", "{mark.fields()},{values_field(kept)}"))
+  @replies.push(message("average", "{count}{@counts_field(mark.condition)},{values_field(means)}"))
   if not @has_said_enough and every at, wanted in @wanted { @trials[at].size >= wanted } {
     @has_said_enough = true
     @replies.push(`{"type":"enough"}`)
@@ -248,7 +300,7 @@ fn Model.report(edit self, kind: Str) {
     rejected = @rejected.count(mark => mark.condition == at)
     missed = @missed.count(mark => mark.condition == at)
     "\"{condition_names[at]}\":\{\"wanted\":{@wanted[at]},\"accepted\":{@trials[at].size},"
-      + "\"rejected\":{rejected},\"missed\":{missed}}"
+      + "\"rejected\":{rejected},\"missed\":{missed}{@counts_field(at)}}"
   })
 
   progress = "\"next_sample\":{@next},\"waiting\":{@waiting.size},\"enough\":{@has_said_enough}"
@@ -259,7 +311,7 @@ fn block_line(first: Int, rows: [List<Int>]) -> Text {
   message("samples", "\"first\":{first},\"rows\":{matrix(rows)}")
 }
 
-// These four return the line to send.
+// These five return the line to send.
 fn Model.block(edit self, first: Int, rows: [List<Int>]) -> Text {
   for at, row in rows { @samples[first + at] = row }
   @next = first + rows.size
@@ -281,6 +333,14 @@ fn Model.mark(edit self, sample: Int, condition: Few) -> Text {
 
   @sent.push(mark)
   message("marker", mark.fields())
+}
+
+fn Model.switch(edit self, channel: Few, from: Int, is_off: Bool) -> Text {
+  switch = Switch { channel: channel % @shape.channels.size, from: from.abs(), is_off }
+  fields = "\"channel\":\"{channel_names[switch.channel]}\",\"from\":{switch.from}"
+  @switches.push(switch)
+  @replies.push(message(if is_off { "excluded" } else { "restored" }, fields))
+  message(if is_off { "exclude" } else { "restore" }, fields)
 }
 
 fn Model.mistake(edit self, mistake: Mistake, edit rng: random.Rng) -> Text {
@@ -322,6 +382,10 @@ fn Model.mistake(edit self, mistake: Mistake, edit rng: random.Rng) -> Text {
       @refuse("there's no condition named Low")
       message("marker", "\"sample\":{@next},\"condition\":\"Low\"")
     }
+    :unknown_channel => {
+      @refuse("there's no channel named a")
+      message("exclude", `"channel":"a","from":0`)
+    }
     :second_setup => {
       @refuse("the session is already set up")
       @setup()
@@ -341,6 +405,8 @@ fn Model.step(edit self, step: Step, edit rng: random.Rng) -> Text {
     :lose(samples) => @block(@next + samples * samples, @shape.noise(edit rng, 1))
     :early_marker(by, condition) => @mark(@next + by, condition)
     :late_marker(by, and_by, condition) => @mark(@next - by - 2 * and_by, condition)
+    :exclude(channel, back, ahead) => @switch(channel, @next - 3 * back + ahead, is_off: true)
+    :restore(channel, back, ahead) => @switch(channel, @next - 3 * back + ahead, is_off: false)
     :status => {
       @report("status")
       `{"type":"status"}`
@@ -406,19 +472,32 @@ fn busy_steps(rounds: Size, seed: u64) -> List<Step> {
     if rng.below(20) == 0 { steps.push(:long_block(rng.below(4))) }
     if rng.below(20) == 0 { steps.push(:status) }
     if rng.below(5) == 0 {
-      steps.push(:mistake(match rng.below(7) {
+      steps.push(:mistake(match rng.below(8) {
         0 => :repeated_block(rng.below(4))
         1 => :ragged_block(rng.below(4), rng.below(2) == 0)
         2 => :loud_block(rng.below(4))
         3 => :unknown_condition
         4 => :second_setup
         5 => :non_finite_block(rng.below(4), rng.below(3))
+        6 => :unknown_channel
         else => :blank_line
       }))
     }
   }
 
   steps
+}
+
+// Adds excludes and restores among the steps, so that a channel is out about a quarter of the time.
+fn with_failures(steps: [Step], seed: u64) -> List<Step> {
+  var rng = random.new(~seed), all = List<Step>()
+  for step in steps {
+    if rng.below(8) == 0 { all.push(:exclude(rng.below(4), rng.below(4), rng.below(4))) }
+    if rng.below(3) == 0 { all.push(:restore(rng.below(4), rng.below(4), rng.below(4))) }
+    all.push(step)
+  }
+
+  all
 }
 
 test "the server agrees with the model" (shape: Shape, steps: List<Step>, seed: u64)
@@ -430,19 +509,24 @@ test "they agree on a busy session of any shape" (shape: Shape, seed: u64) with 
   compare(script(shape, busy_steps(12, seed), seed))
 }
 
+test "they agree on a busy session whose electrodes fail" (shape: Shape, seed: u64) with scenarios {
+  compare(script(shape, with_failures(busy_steps(12, seed), seed), seed))
+}
+
 // Generated shapes lean toward small ones, so these are drawn evenly.
-test "they agree on four channels, with each check set, usual or off" (seed: u64) with scenarios {
+fn four_channels(seed: u64) -> Shape {
   var rng = random.new(seed)
   checks: List<Checks> = [:all, :all, :all_but_blinks, :unchecked]
   limits: List<Limit> = [:given(1), :given(3), :usual, :off]
   stretches: List<Stretch> = [:short(rng.below(4)), :short(rng.below(4)), :whole, :usual]
-  shape = Shape {
+  Shape {
     before: rng.below(4),
     after: rng.below(4),
     spare: rng.below(4),
     channels: List.filled_by(4, _ => Role {
       is_reference: rng.below(3) == 0,
       checks: checks[rng.below(4)],
+      is_essential: rng.below(8) == 0,
     }),
     names_blink_channels: rng.below(2) == 0,
     names_backward: rng.below(2) == 0,
@@ -454,8 +538,14 @@ test "they agree on four channels, with each check set, usual or off" (seed: u64
     blink: limits[rng.below(4)],
     drift: limits[rng.below(4)],
   }
+}
 
-  compare(script(shape, busy_steps(12, seed), seed))
+test "they agree on four channels, with each check set, usual or off" (seed: u64) with scenarios {
+  compare(script(four_channels(seed), busy_steps(12, seed), seed))
+}
+
+test "they agree on four channels whose electrodes fail" (seed: u64) with scenarios {
+  compare(script(four_channels(seed), with_failures(busy_steps(12, seed), seed), seed))
 }
 
 test "they agree on a long session that has every kind of reply" with scenarios {
@@ -488,5 +578,20 @@ test "they agree on a long session that has every kind of reply" with scenarios 
 
   for reason in ["flat", "jump", "blink", "drift", "incomplete"] {
     expect replies.any(reply => reply.contains("\"reason\":\"{reason}\""))
+  }
+}
+
+test "they agree on a long session that can spare one channel of its common average"
+    with scenarios {
+  shape = Shape {
+    ..four_channels(1),
+    channels: List.filled(4, Role { is_reference: true, checks: :all }),
+  }
+
+  exchanges = script(shape, with_failures(busy_steps(200, 3), 3), 4)
+  compare(exchanges)
+  replies = exchanges.flat_map(exchange => exchange.replies)
+  for part in [`"type":"excluded"`, `"restored"`, `"reason":"excluded"`, `"counts"`, "null"] {
+    expect replies.any(reply => reply.contains(part))
   }
 }
