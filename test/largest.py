@@ -47,6 +47,10 @@ def marker(sample, condition=0):
     return compact({"type": "marker", "sample": sample, "condition": f"c{condition}"})
 
 
+def change(kind, channel, start):
+    return compact({"type": kind, "channel": f"E{channel}", "from": start})
+
+
 def square_wave(channels, samples):
     """Swings from rail to rail at each sample, with the first channel opposite the others."""
     rows = [compact([-level] + [level] * (channels - 1)) for level in (-TOP, TOP)]
@@ -124,6 +128,45 @@ def most_markers():
     assert sum(count["rejected"] for count in counts) == 10_000
 
 
+def most_changes():
+    """One channel goes out 5,000 times, for a sample each, and there's a marker at every sample."""
+    def lines():
+        yield setup(2, 1, reference=[], before=1, after=1, retain=100_000, **NO_CHECKS)
+        for start in range(10, 100_000, 20):
+            yield change("exclude", 1, start)
+            yield change("restore", 1, start + 1)
+        yield change("exclude", 0, 0)
+        yield from square_wave(2, 100_000)
+        yield from (marker(n) for n in range(1, 100_000))
+
+    began, errors = time.monotonic(), []
+    for reply in session(lines()):
+        if reply["type"] == "error":
+            errors.append(reply["message"])
+        elif reply["type"] == "trial":
+            assert (reply["values"][1] is None) == (reply["sample"] % 20 in (10, 11)), reply
+    assert errors == ["a session may have at most 10000 excludes and restores"], errors
+    assert reply["conditions"]["c0"]["counts"] == [99_999, 89_999], reply
+    assert time.monotonic() - began < 100_000 / 2048  # It keeps up with 2,048 Hz.
+
+
+def most_changes_in_one_trial():
+    """All 10,000 fall in the largest trial, and take 499 channels from a reference of 999."""
+    def lines():
+        yield setup(1000, 1, reference=[f"E{i}" for i in range(1, 1000)], essential=["E0"],
+                    before=1, after=999, retain=1000, **NO_CHECKS)
+        for n in range(5000):
+            yield change("exclude", 501 + n % 499, n // 5)
+            yield change("restore", 501 + n % 499, n // 5 + 1)
+        yield from square_wave(1000, 1000)
+        yield marker(1)
+
+    trial, average = list(session(lines()))[10_001:10_003]
+    expected = [[0, -4 * TOP] * 500] + [[0] * 1000] * 500 + [None] * 499
+    assert trial["values"] == average["values"] == expected
+    assert average["counts"] == [1] * 501 + [0] * 499
+
+
 def hostile_lines():
     lines = [
         setup(1, 1, reference=[], before=1, after=1, retain=2),
@@ -154,8 +197,8 @@ def main():
     with subprocess.Popen(command, stdout=subprocess.PIPE) as server:
         try:
             assert server.stdout.readline().startswith(b"listening on")
-            for check in (most_channels, most_samples, longest_stretches, most_markers, hostile_lines,
-                          many_recorders):
+            for check in (most_channels, most_samples, longest_stretches, most_markers, most_changes,
+                          most_changes_in_one_trial, hostile_lines, many_recorders):
                 began = time.monotonic()
                 check()
                 print(f"{check.__name__}: {time.monotonic() - began:.1f} s", flush=True)
