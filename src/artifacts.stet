@@ -84,6 +84,7 @@ pub spec fn Criteria.is_reported(
 // Returns the first kind of artifact that the trial has, with every channel that shows it.
 pub fn Criteria.inspect(self, window: Window, waves: Trial) -> Finding? {
   require @fits(window.size) and waves.size == window.size
+  proved require every channel, place in waves { (place is none) == (window[channel] is none) }
   proved require every place in window {
     if place is some(readings) { 2 <= @flat_samples <= readings.size }
   }

@@ -35,7 +35,7 @@ fn Timeline.has_any(self, start: Int, end: Int) -> Bool {
 
   first = @spans.get(@spans.partition_point(span => span.end <= start)) else return false
 
-  // This is the first sample that they share.
+  // If the span and the window meet, this is the first sample that they share.
   prove if first.start < end { @has(max(first.start, start)) }
   first.start < end
 }

@@ -97,13 +97,38 @@ pub fn judge(
   }
 }
 
+// Two recordings that differ only on the channels that a trial leaves out give it the same outcome,
+// and so the same answer and the same part in an average.
+pub proof fn left_out_readings_change_nothing(
+  plan: Plan,
+  one: Recording,
+  other: Recording,
+  exclusions: Exclusions,
+  marker: SampleNumber,
+) {
+  spec start = marker - plan.before
+  spec end = marker + plan.after
+
+  require one.channels == other.channels == exclusions.channels() == plan.channels.size
+  require one.has_all(start, end - start) == other.has_all(start, end - start)
+  require every number in start..end {
+    if one.get(number) is some(row) and other.get(number) is some(other_row) {
+      every channel in 0..plan.channels.size {
+        exclusions.leaves_out(channel, start, end) or row[channel] == other_row[channel]
+      }
+    }
+  }
+
+  claim judge(plan, one, exclusions, marker) == judge(plan, other, exclusions, marker)
+}
+
 spec fn enough_remains(plan: Plan, left_out: [Bool]) -> Bool {
   watched = plan.criteria.blink_channels
   left_out.size == plan.channels.size
     and left_out.has(false)
     and plan.essential.all(channel => not left_out[channel])
     and (plan.reference.is_empty()
-      or 2 * plan.reference.count(channel => not left_out[channel]) > plan.reference.size)
+      or 2 * plan.reference.count(channel => left_out[channel]) < plan.reference.size)
     and (plan.criteria.blink is none
       or watched.all(channel => not left_out[channel])
       or watched.any(channel => not left_out[channel] and plan.reference != [channel]))
