@@ -31,6 +31,7 @@ None.
 - A jump, a blink or a drift on a lone reference is reported on the other channels, and not on the reference.
 - Any channel may be excluded, even an essential one, and any may be essential, even an unchecked one.
 - An `exclude` or a `restore` that changes nothing counts toward the 10,000, and one that's refused doesn't. Once they're used up, a channel that's excluded stays so for the rest of the session.
+- The error for an unknown type lists every type that there is, including `exclude` and `restore`.
 - Sample numbers and counts are written as plain digits, so `2.0` and `1e3` are refused.
 - A line counts only once its line feed has come, even if it's the last one, such as `end`.
 - A connection may be silent for a minute before its setup or in the middle of a line, and for an hour between messages. One that takes none of its replies for a minute is dropped.

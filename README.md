@@ -1,6 +1,6 @@
 # Brain Wave Trial Cutter
 
-A TCP server that cuts streaming scalp recordings into trials around stimulus markers. It subtracts a reference, levels each trial against the moments before its marker, rejects blinks, jumps, drifts and flat channels, and returns running averages.
+A TCP server that cuts streaming scalp recordings into trials around stimulus markers. It subtracts a reference, levels each trial against the moments before its marker, rejects blinks, jumps, drifts and flat channels, and returns running averages. An electrode that fails can be set aside, and brought back, without ending the session.
 
     stet build
     tmp/main --listen 127.0.0.1:9000
@@ -44,8 +44,9 @@ Keep reading while you send, since the server waits for a recorder that doesn't 
 | `jump` (50) | A channel jumps if two neighboring samples of the trial differ by more than this |
 | `blink` (150) | A channel shows a blink if its highest and lowest values in the trial differ by more than this |
 | `drift` (300) | Any checked channel, blink channel or not, drifts if its highest and lowest values in the trial differ by more than this, once the reference is subtracted |
-| `unchecked` (`[]`) | Channels that no check looks at, such as an electrode that's known to be bad, or the amplifier's own reference, which reads zero. They're still cut and averaged. Leave a bad one out of `reference` too, or its faults reach every channel |
+| `unchecked` (`[]`) | Channels that no check looks at, such as an electrode that's known to be bad, or the amplifier's own reference, which reads zero. They're still cut and averaged. Leave a bad one out of `reference` too, or its faults reach every channel. For one that fails during a session, use `exclude` |
 | `blink_channels` (all that are checked) | Where to look for blinks, once the reference is subtracted. A lone reference is all zeros by then, so it can't be the only one named |
+| `essential` (`[]`) | The channels that the study can't do without. A trial that leaves one out is rejected |
 
 The fields with a default in brackets may be left out. Setting `flat`, `jump`, `blink` or `drift` to `null` turns off that check alone. So to let through a swing of over 300, change `drift` as well as `blink`. With `flat_samples` at the trial size, a channel is flat only if its whole window is.
 
@@ -53,17 +54,53 @@ The fields with a default in brackets may be left out. Setting `flat`, `jump`, `
 
 **`marker`** gives a stimulus's sample number and condition. Markers may come in any order, before or after their samples.
 
+**`exclude`** and **`restore`** set a `channel` aside and bring it back (see "When an electrode fails").
+
 **`status`** asks for the counts so far. **`end`** gets an answer for each marker that still waits, and the same counts as a `summary`, and closes the connection.
 
 ### What the server sends
 | Type | When |
 |-|-|
-| `trial` | A trial is accepted. `values` has a list of samples for each channel |
+| `trial` | A trial is accepted. `values` has a list of samples for each channel, or `null` for one that's left out |
 | `average` | After each `trial`, with its condition's new average |
-| `rejected` | `reason` is `incomplete` if a sample of the window never came. Otherwise it's the first of `flat`, `jump`, `blink` and `drift` that applies, and `channels` has every channel that shows it |
+| `rejected` | `reason` is `incomplete` if a sample of the window never came. Next it's `excluded` if too little remains, and `channels` has all that the trial leaves out. Otherwise it's the first of `flat`, `jump`, `blink` and `drift` that applies, and `channels` has every channel that shows it |
 | `missed` | A marker came when its window began before the retained samples |
+| `excluded`, `restored` | An `exclude` or a `restore` was taken, even if it changed nothing. The fields are the same |
 | `enough` | Once, when every condition has the trials that it wants |
 | `error` | A message was refused, and changed nothing. `message` says why. The session goes on, unless this was its first line, or the server is full, is shutting down or has waited too long |
+
+### When an electrode fails
+Here Pz dies at sample 4, and is mended by sample 12:
+
+    > {"type":"setup","channels":["Cz","Pz"],"reference":[],"before":2,"after":2,"retain":20,"conditions":{"tone":2}}
+    < {"type":"ready","trial_size":4}
+    > {"type":"samples","first":4,"rows":[[0,7],[2,7],[9,7],[7,7],[0,7],[2,7],[7,7],[5,7]]}
+    > {"type":"marker","sample":6,"condition":"tone"}
+    < {"type":"rejected","sample":6,"condition":"tone","reason":"flat","channels":["Pz"]}
+    > {"type":"exclude","channel":"Pz","from":4}
+    < {"type":"excluded","channel":"Pz","from":4}
+    > {"type":"marker","sample":10,"condition":"tone"}
+    < {"type":"trial","sample":10,"condition":"tone","values":[[-1.000,1.000,6.000,4.000],null]}
+    < {"type":"average","condition":"tone","trials":1,"counts":[1,0],"values":[[-1.000,1.000,6.000,4.000],null]}
+    > {"type":"restore","channel":"Pz","from":12}
+    < {"type":"restored","channel":"Pz","from":12}
+    > {"type":"samples","first":12,"rows":[[0,0],[2,4],[3,4],[1,2]]}
+    > {"type":"marker","sample":14,"condition":"tone"}
+    < {"type":"trial","sample":14,"condition":"tone","values":[[-1.000,1.000,2.000,0.000],[-2.000,2.000,2.000,0.000]]}
+    < {"type":"average","condition":"tone","trials":2,"counts":[2,1],"values":[[-1.000,1.000,4.000,2.000],[-2.000,2.000,2.000,0.000]]}
+    < {"type":"enough"}
+
+Each message says that the channel is excluded, or isn't, at every sample from `from` on, whatever earlier messages said about those samples. `from` may be past or future, and at first nothing is excluded. Rows still need a valid reading for every channel.
+
+A trial *leaves out* each channel that's excluded at any sample of its window, going by the messages taken before it's answered. Answers already given stand, and so does their part in the averages. No check looks at a left-out channel, and the reference is the mean of the reference channels that remain.
+
+Too little remains, and the trial is rejected as `excluded`, if it leaves out any of these:
+- an essential channel
+- every channel
+- half or more of a reference that isn't empty, since one mastoid isn't the same reference as two
+- a blink channel, when `blink` is on and no blink channel remains, not counting a lone reference
+
+Each channel is averaged over the condition's accepted trials that kept it, and is `null` if there are none. `trials`, `accepted` and `enough` count all accepted trials. Just when some channel has fewer, the `average` has `counts`, with a number for each channel in the setup's order, and so does that condition in `status` and `summary`.
 
 ### Limits
 | | At most |
@@ -75,6 +112,7 @@ The fields with a default in brackets may be left out. Setting `flat`, `jump`, `
 | Channels × trial size | 1,000,000 |
 | Channels × `retain`, and channels × trial size × conditions | 8,000,000 each |
 | Markers in a session, and those waiting for samples | 1,000,000 and 10,000 |
+| Excludes and restores in a session, together | 10,000 |
 
 The largest session needs about 270 MB, and the server admits only as many as could all be that large (37 with 24 GiB). But it always admits one, so give it at least 400 MB, or a large session may be cut off without an error. It runs on one core, where a minute of 256 channels at 2,048 Hz, with a trial each second, took 3 s.
 
@@ -82,28 +120,32 @@ The largest session needs about 270 MB, and the server admits only as many as co
 The proofs run from each request, once it's parsed, to each reply, before it's written as JSON. They hold for any requests in any order, for as long as the connection lasts.
 
 **What comes in**
-- A first message that's a valid setup within the quotas starts a session, and nothing else does. The session has the channels, reference, lengths, conditions, limits, `flat_samples` (or its default) and checked channels that were asked for. Its first reply is `ready`, with the right trial size, and a second setup gets an error.
+- A first message that's a valid setup within the quotas starts a session, and nothing else does. The session has the channels, reference, essential channels, lengths, conditions, limits, `flat_samples` (or its default) and checked channels that were asked for. Its first reply is `ready`, with the right trial size, and a second setup gets an error.
 - No block or marker is passed over. A block is taken whole, with its rows numbered from `first`, unless a row goes back, passes the last number or has the wrong width. A marker is taken unless its condition is unknown, it was taken before, or it would pass a quota. One that isn't taken gets an error, and changes nothing.
+- No exclude or restore is passed over. Each is taken and confirmed, unless its channel is unknown or it would pass the quota, and then it gets an error and changes nothing. It sets just its own channel, at just the samples from `from` on. Nothing is excluded at first, and no other message changes what is.
 - A reading or a limit is within 0.501 nanovolts of the number that was parsed.
 - Nothing that a recorder sends can make its session panic, by an overflow or otherwise. That leaves out running short of memory or time.
 
 **Trials**
-- An accepted trial has exactly `before` + `after` samples on every channel. They're the ones that were sent around its marker, less the reference, and leveled to within half a nanovolt.
+- An accepted trial leaves out just the channels that are excluded at some sample of its window when it's answered, and keeps every essential channel.
+- It has exactly `before` + `after` samples on each channel that it keeps. They're the ones that were sent around its marker, less the mean of the reference channels that remain, and leveled to within half a nanovolt.
+- Whatever readings a left-out channel has, they change nothing in that trial's answer, or in what it adds to an average.
 - A marker is missed just when its window begins before the retained samples as it arrives. Any other marker is `incomplete` only if a sample of its window was never taken, so overlapping trials each get their full window, however the samples are split into blocks.
-- A trial with a full window is accepted just when it passes every check. Otherwise its reason is the first of `flat`, `jump`, `blink` and `drift` that applies, with just the channels that show it.
-- A flat stretch on a checked channel is found wherever it is in the window, and no accepted value of a checked channel is further than `drift` from its baseline, unless that check is off.
-- Only an accepted trial changes an average, and only its own condition's. The average that follows each trial is the mean of those trials, to the nearest nanovolt, and no other average is sent.
+- A trial with a full window is rejected as `excluded` just when too little remains, with just the channels that it leaves out. If enough remains, it's accepted just when the channels that it keeps pass every check. Otherwise its reason is the first of `flat`, `jump`, `blink` and `drift` that applies, with just the channels that show it.
+- A flat stretch on a channel that's checked and kept is found wherever it is in the window, and no accepted value of a checked channel is further than `drift` from its baseline, unless that check is off.
+- Only an accepted trial changes an average, and only its own condition's. In the average that follows each trial, each channel is the mean of just those trials that kept it, to the nearest nanovolt, or has no values if none did. No other average is sent.
 
 **Answers and counts**
 - Each marker that's taken is just one of accepted, rejected, missed or waiting, and is counted under its own condition.
 - A waiting marker is answered when its window has passed or the recorder sends `end`, and before the next request is read. The earliest sample goes first, and ties go in order of arrival.
 - No marker is answered twice, or without being taken. After `end` none waits, each has had its answer, and the last reply is a summary whose counts are those of the answers that were sent.
 - Each `status` is answered with the counts so far.
+- An average, and a condition in a status or a summary, has `counts` just when some channel was left out of one of its accepted trials. Each is the number of those trials that kept its channel.
 - `enough` is sent once, after just the trial that gives every condition what it wants.
 
 **Where the proofs stop.** They take the operating system's reads on trust, and a reply counts as sent once the listener has it. They don't show that a connection lasts until `end`. These are only tested:
 - Reading and writing JSON, which includes a setup's other defaults and the range of each field, and the wording of errors.
-- That no stray `ready`, `status`, `summary` or `error` is sent.
+- That no stray `ready`, `excluded`, `restored`, `status`, `summary` or `error` is sent.
 - That a rejection lists its channels once each and in order, and which way a baseline's half rounds.
 - That the quotas are the numbers above, and the timeouts, shutdown and memory.
 
@@ -117,5 +159,6 @@ src/model.tests compares the whole server with a plain model, on generated setup
 | plan | Checks a setup |
 | session | Keeps markers waiting, and decides when each is answered |
 | recording | The retained samples |
-| outcome, trial, artifacts, flatness | Judge one marker: cut, reference, level and check |
+| exclusions | Which channels are set aside, and at which samples |
+| outcome, trial, artifacts, flatness | Judge one marker: cut, see what remains, reference, level and check |
 | average, volts | Exact sums, and rounding |
