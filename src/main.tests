@@ -839,3 +839,38 @@ test "a setup with an unknown or repeated essential channel is refused" with sce
       == error("essential names a channel twice")
   })
 }
+
+fn delayed_setup(delays: Str = `{"word":3}`) -> Text {
+  `{"type":"setup","channels":["Cz"],"reference":[],"before":2,"after":2,"retain":20,`
+    + `"conditions":{"tone":1,"word":1},"delays":`
+    + "{delays}}"
+}
+
+test "a delay may be a million samples either way, whatever is retained" with scenarios {
+  with_server(() => {
+    expect send(delayed_setup(`{"tone":-1000000,"word":1000000}`)) == [ready]
+  })
+}
+
+test "any other delay, or an unknown or repeated name, refuses the setup" with scenarios {
+  with_server(() => {
+    expect last_words(delayed_setup(`{"click":1}`))
+      == error("delays names click, which isn't a condition")
+    for delays in [`{"word":1000001}`, `{"word":-1000001}`] {
+      expect last_words(delayed_setup(delays)) == error(`"delays.*": must be -1000000 to 1000000`)
+    }
+
+    for delays in [`{"word":1.5}`, `{"word":"1"}`] {
+      expect last_words(delayed_setup(delays)) == error(`"delays.*": must be a whole number`)
+    }
+
+    expect last_words(delayed_setup(`{"word":null}`)) == error(`"delays.*": is null`)
+    expect last_words(delayed_setup(`{"word":1.0}`))
+      == error(`"delays.*": must be a whole number, without a point`)
+    expect last_words(delayed_setup(`{"word":1,"word":1}`)) == error(`"delays.*": appears twice`)
+    expect last_words(delayed_setup("null")) == error(`"delays": is null`)
+    for delays in ["[]", "3"] {
+      expect last_words(delayed_setup(delays)) == error(`"delays": must be an object`)
+    }
+  })
+}

@@ -12,11 +12,15 @@ pub const max_retained_values = 8_000_000
 pub const max_average_values = 8_000_000
 
 pub const max_markers = 1_000_000
+pub const max_delay = 1_000_000
 
 pub type Name = Text where 1 <= it.size <= 64
 pub type SampleCount = Int where 1 <= it <= max_retained_samples
 pub type TrialCount = Int where 1 <= it <= max_markers
 pub type SentLimit = SentReading where it >= 0.0
+
+// The number of samples from a marker to its sound.
+pub type Delay = Int where -max_delay <= it <= max_delay
 
 // The first message of a session, as the recorder sent it.
 pub data Setup is Json {
@@ -34,17 +38,18 @@ pub data Setup is Json {
   unchecked: List<Name> = [],
   blink_channels: List<Name>? = none,  // none stands for every channel that's checked
   essential: List<Name> = [],
+  delays: Map<Name, Delay> = Map(),
 }
 
-pub data Condition { name: Name, wanted: TrialCount }
+pub data Condition { name: Name, wanted: TrialCount, delay: Delay }
 
 // A setup that has been checked. Only `Plan.new` can make one.
 pub type Plan {
   pub readonly channels: List<Name>,
   pub readonly reference: List<Size>,  // the positions of the channels whose mean is subtracted
   pub readonly essential: List<Size>,  // the positions of those that every trial has to keep
-  pub readonly before: SampleCount,    // the samples of a trial that come before its marker
-  pub readonly after: SampleCount,     // the marker's own sample, and those that follow it
+  pub readonly before: SampleCount,    // the samples of a trial that come before its sound
+  pub readonly after: SampleCount,     // the sound's own sample, and those that follow it
   pub readonly retain: SampleCount,    // how many of the latest samples are kept for late markers
   pub readonly conditions: List<Condition>,
   pub readonly criteria: Criteria,
@@ -92,6 +97,7 @@ pub spec fn Setup.is_valid(self) -> Bool {
     and is_choice_of(@reference, @channels)
     and is_choice_of(@essential, @channels)
     and @has_valid_checks()
+    and every name, _ in @delays { @conditions.has(name) }
 }
 
 // Whether the criteria have this setup's limits, and look at just the channels that it says.
@@ -136,6 +142,7 @@ pub spec fn Plan.is_for(self, setup: Setup) -> Bool {
     and (every at, entry in setup.conditions.entry_list() {
       @conditions[at].name == entry.key and @conditions[at].wanted == entry.value
     })
+    and (every each in @conditions { each.delay == (setup.delays.get(each.name) else 0) })
     and setup.asks_for(@criteria)
 }
 
@@ -144,7 +151,10 @@ pub fn Plan.new(setup: Setup) -> Plan fails BadSetup {
   claim if succeeds { result.is_for(setup) }
 
   Setup { channels, before, after, retain, .. } = setup
-  conditions = setup.conditions.map((name, wanted) => Condition { name, wanted })
+  conditions = setup.conditions.map((name, wanted) => {
+    Condition { name, wanted, delay: setup.delays.get(name) else 0 }
+  })
+
   if not (1 <= channels.size <= max_channels) {
     refuse("there must be 1 to {max_channels} channels")
   }
@@ -165,6 +175,10 @@ pub fn Plan.new(setup: Setup) -> Plan fails BadSetup {
   proof pigeonhole_in_range(reference, channel => channel, 0, channels.size)
   essential = positions(channels, setup.essential, "essential")
   criteria = setup.criteria()
+  for name, _ in setup.delays {
+    if not setup.conditions.has(name) { refuse("delays names {name}, which isn't a condition") }
+  }
+
   Plan { channels, reference, essential, before, after, retain, conditions, criteria }
 }
 

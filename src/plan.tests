@@ -41,6 +41,13 @@ test "the essential channels are different channels, and there are none unless t
   expect problem(Setup { ..plain, essential: ["n1", "n1"] }) == "essential names a channel twice"
 }
 
+test "each delay goes to the condition that it names, and the others have none" {
+  plain = setup(1, 1, 2, conditions: 3)
+  delayed = Setup { ..plain, delays: Map.of_pairs([("n2", 40), ("n0", -2)]) }
+  expect Plan(plain).conditions.map(condition => condition.delay) == [0, 0, 0]
+  expect Plan(delayed).conditions.map(condition => condition.delay) == [-2, 0, 40]
+}
+
 test "every channel is checked for everything, unless the setup says otherwise" {
   plain = setup(3, 1, 2)
   expect Plan(plain).criteria == Criteria {
