@@ -2,7 +2,7 @@
 import ./artifacts { Finding }
 import ./exclusions { Exclusions }
 import ./plan { Plan }
-import ./recording { Recording, SampleNumber }
+import ./recording { Recording, SoundSample }
 import ./trial { Trial, has_shape, is_trial_of, keeps }
 
 pub type Outcome = accepted(Trial) | spoiled(Finding) | excluded(channels: List<Size>) | incomplete
@@ -11,17 +11,17 @@ pub fn judge(
   plan: Plan,
   recording: Recording,
   exclusions: Exclusions,
-  marker: SampleNumber,
+  sound: SoundSample,
 ) -> Outcome {
   require recording.channels == plan.channels.size
   proved require exclusions.channels() == plan.channels.size
-  spec start = marker - plan.before
+  spec start = sound - plan.before
   spec size = plan.before + plan.after
   spec left_out = exclusions.left_out(start, start + size)
   claim never panics
   claim (result is :incomplete) == not recording.has_all(start, size)
 
-  // An accepted trial has the agreed size, and is made from the samples around its marker.
+  // An accepted trial has the agreed size, and is made from the samples around its sound.
   claim if result is :accepted(waves) { has_shape(waves, plan.channels.size, size) }
   claim if result is :accepted(waves) {
     recording.window(start, size, left_out) is some(window)
@@ -83,8 +83,8 @@ pub fn judge(
       )
   }
 
-  is_out = exclusions.left_out(marker - plan.before, marker + plan.after)
-  window = recording.window(marker - plan.before, plan.trial_size(), is_out) else return :incomplete
+  is_out = exclusions.left_out(sound - plan.before, sound + plan.after)
+  window = recording.window(sound - plan.before, plan.trial_size(), is_out) else return :incomplete
   if too_little_remains(plan, is_out) {
     return :excluded(List.filled_by(is_out.size, at => Size(at)).filter(at => is_out[at]))
   }
@@ -104,10 +104,10 @@ pub proof fn left_out_readings_change_nothing(
   one: Recording,
   other: Recording,
   exclusions: Exclusions,
-  marker: SampleNumber,
+  sound: SoundSample,
 ) {
-  spec start = marker - plan.before
-  spec end = marker + plan.after
+  spec start = sound - plan.before
+  spec end = sound + plan.after
 
   require one.channels == other.channels == exclusions.channels() == plan.channels.size
   require one.has_all(start, end - start) == other.has_all(start, end - start)
@@ -119,7 +119,7 @@ pub proof fn left_out_readings_change_nothing(
     }
   }
 
-  claim judge(plan, one, exclusions, marker) == judge(plan, other, exclusions, marker)
+  claim judge(plan, one, exclusions, sound) == judge(plan, other, exclusions, sound)
 }
 
 spec fn enough_remains(plan: Plan, left_out: [Bool]) -> Bool {

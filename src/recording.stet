@@ -1,10 +1,14 @@
 // The latest samples of a stream. Samples are numbered by the recorder, which skips the numbers of
 // any that it lost.
+import ./plan { max_delay }
 import ./volts { Reading }
 
 // Every JSON reader can hold such a number exactly.
 pub const max_sample_number = 999_999_999_999_999
 pub type SampleNumber = Int where 0 <= it <= max_sample_number
+
+// A marker's sample plus its delay, which may put it outside the numbers that a sample can have.
+pub type SoundSample = Int where -max_delay <= it <= max_sample_number + max_delay
 
 // Every channel's reading at one sample.
 pub type Row = List<Reading>
@@ -97,7 +101,7 @@ pub spec fn Recording.holds(self, start: Int, size: Int, window: [List<Reading>?
 
 // Copies `size` samples from `start` on, or returns none unless they're all there.
 pub fn Recording.window(self, start: Int, size: Size, left_out: [Bool]) -> Window? {
-  proved require start <= max_sample_number and left_out.size == @channels
+  proved require start <= max_sample_number + max_delay and left_out.size == @channels
   claim never panics
   claim (result is not none) == @has_all(start, size)
   claim if result is some(window) { @holds(start, size, window) }

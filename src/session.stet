@@ -3,12 +3,21 @@ import ./average { Average }
 import ./exclusions { Change, Exclusions, max_changes }
 import ./outcome { Outcome, judge }
 import ./plan { Plan, max_markers }
-import ./recording { Recording, Row, SampleNumber, max_sample_number }
+import ./recording { Recording, Row, SampleNumber, SoundSample, max_sample_number }
 
 pub const max_waiting = 10_000
 
-// `condition` is a position in the plan's conditions.
+// `sample` is as the recorder sent it, and `condition` is a position in the plan's conditions.
 pub data Marker { sample: SampleNumber, condition: Size }
+
+fn Marker.sound(self, plan: Plan) -> SoundSample { @sample + plan.conditions[@condition].delay }
+
+// A marker's window is the samples from `start` up to `end`.
+pub spec fn Marker.start(self, plan: Plan) -> Int {
+  @sample + (plan.conditions.get(@condition)?.delay else 0) - plan.before
+}
+
+pub spec fn Marker.end(self, plan: Plan) -> Int { @start(plan) + plan.before + plan.after }
 
 pub data Losses { rejected: Size = 0, missed: Size = 0 }
 
@@ -32,7 +41,7 @@ pub type Session {
   pub readonly exclusions: Exclusions,
   pub readonly averages: List<Average>,     // one for each condition
   pub readonly losses: List<Losses>,        // one for each condition
-  pub readonly waiting: List<Marker> = [],  // markers that have no answer yet, earliest first
+  pub readonly waiting: List<Marker> = [],  // markers that have no answer yet, by `sample`
   pub readonly seen: Set<Marker> = Set(),   // so that one that's sent again isn't counted twice
   pub readonly has_ended: Bool = false,
   pub readonly verdicts: ProofOnly<List<Verdict>> = proof_only([]),  // in the order they were given
@@ -50,9 +59,9 @@ pub type Session {
 
   // A waiting marker's window is retained, unless it already lacks a sample that was never sent.
   claim every marker in @waiting {
-    start = marker.sample - @plan.before
+    start = marker.start(@plan)
     start >= @recording.oldest()
-      or not @recording.was_sent(start, min(marker.sample + @plan.after, @recording.next))
+      or not @recording.was_sent(start, min(marker.end(@plan), @recording.next))
   }
 
   // A marker that was taken either waits or has one verdict, and no other marker does either.
@@ -161,7 +170,7 @@ pub fn Session.add_sample(edit self, number: SampleNumber, take row: Row) {
   // Unless the recorder skipped some, no sample that a waiting marker needs is dropped.
   claim if number == old @recording.next {
     every marker in @waiting {
-      every needed in marker.sample - @plan.before..number {
+      every needed in marker.start(@plan)..number {
         @recording.get(needed) == (old @recording).get(needed)
       }
     }
@@ -175,8 +184,8 @@ pub fn Session.add_sample(edit self, number: SampleNumber, take row: Row) {
 pub spec fn Session.marker_to_take(self, sample: SampleNumber, name: Str) -> Marker? {
   condition = @plan.conditions.find_where(each => each.name == name) else return none
   marker = Marker { sample, condition }
-  is_late = sample - @plan.before < @recording.next - @plan.retain
-  must_wait = not is_late and not @has_ended and sample + @plan.after > @recording.next
+  is_late = marker.start(@plan) < @recording.next - @plan.retain
+  must_wait = not is_late and not @has_ended and marker.end(@plan) > @recording.next
   has_room = @seen.size < max_markers and not (must_wait and @waiting.size >= max_waiting)
   if has_room and not @seen.has(marker) { marker } else { none }
 }
@@ -200,7 +209,8 @@ pub fn Session.add_marker(edit self, sample: SampleNumber, name: Str) -> Arrival
 
   claim if fails { identical(self, old self) }
   claim if succeeds {
-    (result is :too_late) == (sample - @plan.before < @recording.next - @plan.retain)
+    (old self).marker_to_take(sample, name) is some(marker)
+      and (result is :too_late) == (marker.start(@plan) < @recording.next - @plan.retain)
   }
 
   // A marker is taken once and only once, and joins those that wait unless it's missed.
@@ -222,7 +232,7 @@ pub fn Session.add_marker(edit self, sample: SampleNumber, name: Str) -> Arrival
   condition =
     @plan.conditions.find_where(each => each.name == name) else fail Refusal.unknown_condition(name)
   marker = Marker { sample, condition }
-  is_late = sample - @plan.before < @recording.oldest()
+  is_late = marker.sound(@plan) - @plan.before < @recording.oldest()
   if @seen.has(marker) { fail Refusal.repeated_marker(sample, name) }
   if @seen.size >= max_markers { fail Refusal.too_many_markers }
   if not is_late and not @is_due(marker) and @waiting.size >= max_waiting {
@@ -271,15 +281,13 @@ pub fn Session.end(edit self) {
 }
 
 fn Session.is_due(self, marker: Marker) -> Bool {
-  @has_ended or marker.sample + @plan.after <= @recording.next
+  @has_ended or marker.sound(@plan) + @plan.after <= @recording.next
 }
 
 pub fn Session.has_answer(self) -> Bool {
-  claim result == any marker in @waiting {
-    @has_ended or marker.sample + @plan.after - 1 < @recording.next
-  }
+  claim result == any marker in @waiting { @has_ended or marker.end(@plan) <= @recording.next }
 
-  @waiting.first() is some(marker) and @is_due(marker)
+  @waiting.any(marker => @is_due(marker))
 }
 
 pub spec fn Session.has_average(self, condition: Int) -> Bool {
@@ -293,7 +301,8 @@ pub fn Session.has_enough(self) -> Bool {
   every at, condition in @plan.conditions { @averages[at].count >= condition.wanted }
 }
 
-// Answers the earliest marker that's due, if there is one.
+// Answers the earliest marker that's due, if there is one. An earlier one with a longer delay may
+// still wait.
 pub fn Session.next_answer(edit self) -> Answer? {
   claim never panics
   claim if result is some(answer) { answer.fits(@plan) }
@@ -306,28 +315,32 @@ pub fn Session.next_answer(edit self) -> Answer? {
   })
 
   // Each answer takes just its own marker off the list, and comes when the window has passed.
-  claim if result is some(answer) { old @waiting == [answer.marker] + @waiting }
+  claim if result is some(answer) {
+    (old @waiting).find_where(each => @has_ended or each.end(@plan) <= @recording.next) is some(at)
+      and answer.marker == (old @waiting)[at]
+      and @waiting == (old @waiting).without(at)
+  }
+
   claim if result is some(Answer { marker, outcome, .. }) {
     @verdicts == old @verdicts + [Verdict { marker, fate: fate_of(outcome) }]
   }
 
   claim if result is none { identical(self, old self) }
-  claim (result is none) == every marker in old @waiting {
-    not @has_ended and marker.sample + @plan.after - 1 >= @recording.next
-  }
+  claim (result is none)
+    == every marker in old @waiting { not @has_ended and marker.end(@plan) > @recording.next }
 
-  claim if result is some(answer) {
-    @has_ended or answer.marker.sample + @plan.after - 1 < @recording.next
-  }
+  claim if result is some(answer) { @has_ended or answer.marker.end(@plan) <= @recording.next }
 
-  claim if result is some(answer) {
-    answer.outcome == judge(@plan, @recording, @exclusions, answer.marker.sample)
+  // A trial is cut around its sound, which is its own condition's delay after its marker.
+  claim if result is some(Answer { marker, outcome, .. }) {
+    delay = @plan.conditions[marker.condition].delay
+    outcome == judge(@plan, @recording, @exclusions, marker.sample + delay)
   }
 
   // However long it waited, and whatever overlaps it, a marker gets every sample that was sent.
   claim if result is some(Answer { marker, outcome, .. }) {
-    start = marker.sample - @plan.before
-    end = marker.sample + @plan.after
+    start = marker.start(@plan)
+    end = marker.end(@plan)
     (outcome is :incomplete) != @recording.was_sent(start, end)
       and if outcome is not :incomplete {
         every number in start..end { @recording.get(number) == @recording.history.get(number) }
@@ -351,8 +364,9 @@ pub fn Session.next_answer(edit self) -> Answer? {
 
   if not @has_answer() { return none }
   had_enough = @has_enough()
-  marker = @waiting.remove(0)
-  outcome = judge(@plan, @recording, @exclusions, marker.sample)
+  place = @waiting.find_where(each => @is_due(each)) else panic("one is due")
+  marker = @waiting.remove(place)
+  outcome = judge(@plan, @recording, @exclusions, marker.sound(@plan))
   match outcome {
     :accepted(waves) => @averages[marker.condition].add(waves)
     :spoiled(_) | :excluded(_) | :incomplete => @losses[marker.condition].rejected += 1

@@ -1,5 +1,5 @@
 // Turns a window of readings into a trial: subtracts the reference, and levels each channel against
-// its samples before the marker.
+// its samples before the sound.
 import ./plan { max_channels, max_retained_samples }
 import ./recording { Window }
 import ./volts { Reading, mean, nearest }
@@ -38,7 +38,7 @@ spec fn reading_at(window: [List<Reading>?], channel: Int, at: Int) -> Int {
 }
 
 // The trial keeps just the window's channels. Each wave is its channel less the reference, sample
-// for sample, and is moved as a whole until its mean before the marker is within half a nanovolt of
+// for sample, and is moved as a whole until its mean before the sound is within half a nanovolt of
 // zero.
 pub spec fn is_trial_of(
   waves: [Wave?],
