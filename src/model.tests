@@ -8,6 +8,9 @@ import ./main
 // Everything is small, so that windows overlap, ties are common and each limit is often reached.
 type Few = Int where 0 <= it <= 3
 
+// A delay may be longer than a trial, or than all that's retained.
+type Lag = Int where -12 <= it <= 12
+
 type Shape {
   before: Few,
   after: Few,
@@ -76,6 +79,7 @@ type Model {
   after: Int,
   retain: Int,
   wanted: List<Int>,
+  delays: List<Lag?>,  // by condition, with none for one that the setup doesn't name
   flat: Int?,
   flat_samples: Int,
   jump: Int?,
@@ -104,7 +108,7 @@ fn Limit.nanovolts(self, unit: Unit, least: Int, usual: Int) -> Int? {
   }
 }
 
-fn Model.new(shape: Shape) -> Model {
+fn Model.new(shape: Shape, delays: [Lag?]) -> Model {
   size = shape.before + shape.after + 2
   Model {
     shape,
@@ -112,6 +116,7 @@ fn Model.new(shape: Shape) -> Model {
     after: shape.after + 1,
     retain: size + shape.spare,
     wanted: shape.wanted.map(more => more + 1),
+    delays: delays[..shape.wanted.size],
     flat: shape.flat.nanovolts(shape.unit, 0, usual: 500),
     flat_samples: match shape.stretch {
       :short(more) => min(2 + more, size)
@@ -174,6 +179,13 @@ fn Model.setup(self) -> Text {
     fields.push(@list_field("blink_channels", @channels_where(role => role.checks is :all)))
   }
 
+  var delays = List<Text>()
+  for at, named in @delays {
+    if named is some(delay) { delays.push("\"{condition_names[at]}\":{delay}") }
+  }
+
+  if @shape.names_backward { delays.reverse() }
+  if not delays.is_empty() { fields.push("\"delays\":\{{delays.join(",")}}") }
   message("setup", fields.join(","))
 }
 
@@ -222,15 +234,18 @@ fn Model.counts_field(self, condition: Size) -> Text {
   ",\"counts\":{json.encode(counts)}"
 }
 
+fn Model.heard_at(self, mark: Mark) -> Int { mark.sample + (@delays[mark.condition] else 0) }
+
 fn Model.answer(edit self, mark: Mark) {
+  heard = @heard_at(mark)
   var rows = List<List<Int>>()
-  for number in mark.sample - @before..mark.sample + @after {
+  for number in heard - @before..heard + @after {
     rows.push(@samples.get(number) else return @reject(mark, "incomplete", []))
   }
 
   all = @channels_where(_ => true)
   left_out = all.filter(channel => {
-    any number in mark.sample - @before..mark.sample + @after { @is_excluded(channel, number) }
+    any number in heard - @before..heard + @after { @is_excluded(channel, number) }
   })
 
   if @is_too_much(left_out) { return @reject(mark, "excluded", left_out) }
@@ -286,7 +301,7 @@ fn Model.answer(edit self, mark: Mark) {
 }
 
 fn Model.answer_up_to(edit self, end: Int) {
-  due = @waiting.filter(mark => mark.sample + @after <= end).sorted_by(mark => mark.sample)
+  due = @waiting.filter(mark => @heard_at(mark) + @after <= end).sorted_by(mark => mark.sample)
   @waiting.retain(mark => not due.has(mark))
   for mark in due { @answer(mark) }
 }
@@ -313,9 +328,12 @@ fn block_line(first: Int, rows: [List<Int>]) -> Text {
 
 // These five return the line to send.
 fn Model.block(edit self, first: Int, rows: [List<Int>]) -> Text {
-  for at, row in rows { @samples[first + at] = row }
-  @next = first + rows.size
-  @answer_up_to(@next)
+  for at, row in rows {
+    @samples[first + at] = row
+    @next = first + at + 1
+    @answer_up_to(@next)
+  }
+
   block_line(first, rows)
 }
 
@@ -323,7 +341,7 @@ fn Model.mark(edit self, sample: Int, condition: Few) -> Text {
   mark = Mark { sample: sample.abs(), condition: condition % @wanted.size }
   if @sent.has(mark) {
     @refuse("the {condition_names[mark.condition]} marker at {mark.sample} was already sent")
-  } else if @next - (mark.sample - @before) > @retain {
+  } else if @next - (@heard_at(mark) - @before) > @retain {
     @missed.push(mark)
     @replies.push(message("missed", mark.fields()))
   } else {
@@ -422,8 +440,8 @@ fn Shape.noise(self, edit rng: random.Rng, rows: Size) -> List<List<Int>> {
 }
 
 // A whole session: each line that the recorder sends, with the replies that it should get.
-fn script(shape: Shape, steps: [Step], seed: u64) -> List<Exchange> {
-  var rng = random.new(seed), model = Model(shape)
+fn script(shape: Shape, steps: [Step], seed: u64, delays: [Lag?; 3] = [none; 3]) -> List<Exchange> {
+  var rng = random.new(seed), model = Model(shape, delays)
   watched = model.channels_where(role => role.checks is :all)
   if shape.names_blink_channels
       and shape.blink is not :off
@@ -546,6 +564,17 @@ test "they agree on four channels, with each check set, usual or off" (seed: u64
 
 test "they agree on four channels whose electrodes fail" (seed: u64) with scenarios {
   compare(script(four_channels(seed), with_failures(busy_steps(12, seed), seed), seed))
+}
+
+test "they agree under any delays" (shape: Shape, steps: List<Step>, delays: [Lag?; 3], seed: u64)
+    with scenarios {
+  compare(script(shape, steps + busy_steps(6, seed), seed, delays))
+}
+
+test "they agree on short delays and failing electrodes" (seed: u64) with scenarios {
+  var rng = random.new(seed +% 1)
+  delays: [Lag?; 3] = [rng.below(7) - 3, none, rng.below(7) - 3]
+  compare(script(four_channels(seed), with_failures(busy_steps(12, seed), seed), seed, delays))
 }
 
 test "they agree on a long session that has every kind of reply" with scenarios {
