@@ -52,6 +52,7 @@ pub type Plan {
   pub readonly after: SampleCount,     // the sound's own sample, and those that follow it
   pub readonly retain: SampleCount,    // how many of the latest samples are kept for late markers
   pub readonly conditions: List<Condition>,
+  pub readonly least_delay: Delay,
   pub readonly criteria: Criteria,
 }
   where 1 <= channels.size <= max_channels
@@ -63,6 +64,7 @@ pub type Plan {
     and 2 <= criteria.flat_samples <= before + after
   claim @channels.all_distinct(name => name) and @conditions.all_distinct(each => each.name)
   claim @reference.size <= @channels.size
+  claim every condition in @conditions { @least_delay <= condition.delay }
 
 pub data BadSetup { problem: Text }
 
@@ -179,7 +181,8 @@ pub fn Plan.new(setup: Setup) -> Plan fails BadSetup {
     if not setup.conditions.has(name) { refuse("delays names {name}, which isn't a condition") }
   }
 
-  Plan { channels, reference, essential, before, after, retain, conditions, criteria }
+  least_delay = conditions.map(each => each.delay).min() else panic("there's a condition")
+  Plan { channels, reference, essential, before, after, retain, conditions, least_delay, criteria }
 }
 
 fn Setup.criteria(self) -> Criteria fails BadSetup {

@@ -19,6 +19,34 @@ pub spec fn Marker.start(self, plan: Plan) -> Int {
 
 pub spec fn Marker.end(self, plan: Plan) -> Int { @start(plan) + plan.before + plan.after }
 
+spec fn is_in_order(markers: [Marker]) -> Bool {
+  every later in 0..markers.size {
+    every earlier in 0..later { markers[earlier].sample <= markers[later].sample }
+  }
+}
+
+// Whether `first` is the earliest of the markers' sounds, or is none and there are no markers.
+spec fn is_first_sound(first: SoundSample?, markers: [Marker], plan: Plan) -> Bool {
+  sound = first else return markers.is_empty()
+  markers.any(marker => marker.start(plan) + plan.before == sound)
+    and markers.all(marker => marker.start(plan) + plan.before >= sound)
+}
+
+fn first_sound(markers: [Marker], plan: Plan) -> SoundSample? {
+  proved require is_in_order(markers)
+  proved require every marker in markers { marker.condition < plan.conditions.size }
+  claim is_first_sound(result, markers, plan)
+
+  var first = (try markers.first()).sound(plan)
+  for marker in markers {
+    // No later marker can be heard sooner. If the delays are all equal, this stops at once.
+    if marker.sample + plan.least_delay >= first { break }
+    first = min(first, marker.sound(plan))
+  }
+
+  first
+}
+
 pub data Losses { rejected: Size = 0, missed: Size = 0 }
 
 pub type Fate = accepted | rejected | missed
@@ -45,6 +73,7 @@ pub type Session {
   pub readonly seen: Set<Marker> = Set(),   // so that one that's sent again isn't counted twice
   pub readonly has_ended: Bool = false,
   pub readonly verdicts: ProofOnly<List<Verdict>> = proof_only([]),  // in the order they were given
+  next_sound: SoundSample? = none,  // so that a sample needn't look through the waiting markers
 }
   claim @recording.channels == @plan.channels.size and @recording.retain() == @plan.retain
   claim @exclusions.channels() == @plan.channels.size
@@ -53,9 +82,8 @@ pub type Session {
   }
   claim @losses.size == @plan.conditions.size and @seen.size <= max_markers
   claim every marker in @waiting { marker.condition < @plan.conditions.size }
-  claim every later in 0..@waiting.size {
-    every earlier in 0..later { @waiting[earlier].sample <= @waiting[later].sample }
-  }
+  claim is_in_order(@waiting)
+  claim is_first_sound(@next_sound, @waiting, @plan)
 
   // A waiting marker's window is retained, unless it already lacks a sample that was never sent.
   claim every marker in @waiting {
@@ -202,6 +230,7 @@ pub fn Session.add_marker(edit self, sample: SampleNumber, name: Str) -> Arrival
   claim identical(self, Session {
     ..old self,
     waiting: @waiting,
+    next_sound: @next_sound,
     seen: @seen,
     losses: @losses,
     verdicts: @verdicts,
@@ -232,10 +261,11 @@ pub fn Session.add_marker(edit self, sample: SampleNumber, name: Str) -> Arrival
   condition =
     @plan.conditions.find_where(each => each.name == name) else fail Refusal.unknown_condition(name)
   marker = Marker { sample, condition }
-  is_late = marker.sound(@plan) - @plan.before < @recording.oldest()
+  sound = marker.sound(@plan)
+  is_late = sound - @plan.before < @recording.oldest()
   if @seen.has(marker) { fail Refusal.repeated_marker(sample, name) }
   if @seen.size >= max_markers { fail Refusal.too_many_markers }
-  if not is_late and not @is_due(marker) and @waiting.size >= max_waiting {
+  if not is_late and not @is_due(sound) and @waiting.size >= max_waiting {
     fail Refusal.too_many_waiting
   }
 
@@ -248,6 +278,7 @@ pub fn Session.add_marker(edit self, sample: SampleNumber, name: Str) -> Arrival
 
   place = @waiting.find_where(each => each.sample > sample) else @waiting.size
   @waiting.insert(place, marker)
+  @next_sound = min(@next_sound else sound, sound)
   :in_time
 }
 
@@ -280,14 +311,14 @@ pub fn Session.end(edit self) {
   @has_ended = true
 }
 
-fn Session.is_due(self, marker: Marker) -> Bool {
-  @has_ended or marker.sound(@plan) + @plan.after <= @recording.next
+fn Session.is_due(self, sound: SoundSample) -> Bool {
+  @has_ended or sound + @plan.after <= @recording.next
 }
 
 pub fn Session.has_answer(self) -> Bool {
   claim result == any marker in @waiting { @has_ended or marker.end(@plan) <= @recording.next }
 
-  @waiting.any(marker => @is_due(marker))
+  @next_sound is some(sound) and @is_due(sound)
 }
 
 pub spec fn Session.has_average(self, condition: Int) -> Bool {
@@ -309,6 +340,7 @@ pub fn Session.next_answer(edit self) -> Answer? {
   claim identical(self, Session {
     ..old self,
     waiting: @waiting,
+    next_sound: @next_sound,
     averages: @averages,
     losses: @losses,
     verdicts: @verdicts,
@@ -364,8 +396,9 @@ pub fn Session.next_answer(edit self) -> Answer? {
 
   if not @has_answer() { return none }
   had_enough = @has_enough()
-  place = @waiting.find_where(each => @is_due(each)) else panic("one is due")
+  place = @waiting.find_where(each => @is_due(each.sound(@plan))) else panic("one is due")
   marker = @waiting.remove(place)
+  @next_sound = first_sound(@waiting, @plan)
   outcome = judge(@plan, @recording, @exclusions, marker.sound(@plan))
   match outcome {
     :accepted(waves) => @averages[marker.condition].add(waves)

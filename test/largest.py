@@ -167,6 +167,30 @@ def most_changes_in_one_trial():
     assert average["counts"] == [1] * 501 + [0] * 499
 
 
+def longest_delays():
+    """9,999 markers wait a million samples, while later ones are answered ahead of them."""
+    far = 1_000_000
+    delays = {"c0": far, "c1": -far}
+
+    def reading(n):
+        return n * n % 9_999_991
+
+    def lines():
+        yield setup(1, 2, reference=[], before=1, after=1, retain=2, delays=delays, **NO_CHECKS)
+        yield from (marker(n) for n in range(9999))
+        for first in range(0, far + 10_000, 100):
+            if first < far:
+                yield marker(first + 50 + far, 1)
+            rows = [[reading(n)] for n in range(first, first + 100)]
+            yield compact({"type": "samples", "first": first, "rows": rows})
+
+    trials = [reply for reply in session(lines()) if reply["type"] == "trial"]
+    assert [trial["sample"] for trial in trials] == [*range(far + 50, 2 * far, 100), *range(9999)]
+    for trial in trials:
+        sound = trial["sample"] + delays[trial["condition"]]
+        assert trial["values"] == [[0, reading(sound) - reading(sound - 1)]], trial
+
+
 def hostile_lines():
     lines = [
         setup(1, 1, reference=[], before=1, after=1, retain=2),
@@ -198,7 +222,7 @@ def main():
         try:
             assert server.stdout.readline().startswith(b"listening on")
             for check in (most_channels, most_samples, longest_stretches, most_markers, most_changes,
-                          most_changes_in_one_trial, hostile_lines, many_recorders):
+                          most_changes_in_one_trial, longest_delays, hostile_lines, many_recorders):
                 began = time.monotonic()
                 check()
                 print(f"{check.__name__}: {time.monotonic() - began:.1f} s", flush=True)
