@@ -1,6 +1,6 @@
 # Brain Wave Trial Cutter
 
-A TCP server that cuts streaming scalp recordings into trials around stimulus markers. It subtracts a reference, levels each trial against the moments before its marker, rejects blinks, jumps, drifts and flat channels, and returns running averages. An electrode that fails can be set aside, and brought back, without ending the session.
+A TCP server that cuts streaming scalp recordings into trials around stimulus markers. It subtracts a reference, levels each trial against the moments before its sound, rejects blinks, jumps, drifts and flat channels, and returns running averages. An electrode that fails can be set aside, and brought back, without ending the session, and each condition can allow for a delay between its marker and its sound.
 
     stet build
     tmp/main --listen 127.0.0.1:9000
@@ -36,9 +36,10 @@ Keep reading while you send, since the server waits for a recorder that doesn't 
 |-|-|
 | `channels` | The channels' names, in the order of each row |
 | `reference` | The channels whose mean is subtracted from every channel. Name one, both mastoids, or every scalp channel for a common average. `[]` subtracts nothing |
-| `before`, `after` | A marker at sample n gets the samples from n − `before` to n + `after` − 1, so position `before` of a trial is the marker's own sample. Each channel's mean over the first `before` is subtracted from it. Both are at least 1 |
-| `retain` | How many of the latest samples are kept, at least `before` + `after`. A marker is in time if it's at most `retain` − `before` samples behind the next sample to come |
+| `before`, `after` | A marker at sample n, whose condition has the delay d, gets the window from n + d − `before` to n + d + `after` − 1, so position `before` of a trial is the sample of its sound. Each channel's mean over the first `before` is subtracted from it. Both are at least 1 |
+| `retain` | How many of the latest samples are kept, at least `before` + `after`. A marker is in time if its sound is at most `retain` − `before` samples behind the next sample to come |
 | `conditions` | Each condition's name, and how many accepted trials are enough |
+| `delays` (`{}`) | For any of the conditions, the number of samples from a marker to its sound: a whole number from −1,000,000 to 1,000,000. One that isn't named has 0. A `null`, or a name that's unknown or repeated, refuses the setup |
 | `flat` (0.5) | A channel is flat if, anywhere in the window, it has `flat_samples` readings in a row whose highest and lowest differ by less than this. That's judged before the reference is subtracted |
 | `flat_samples` (half the trial) | A whole number from 2 to the trial size, even if `flat` is off, and never `null`. The default is half the trial size, rounded up, but at least 20, or the whole trial if that's shorter |
 | `jump` (50) | A channel jumps if two neighboring samples of the trial differ by more than this |
@@ -69,6 +70,24 @@ The fields with a default in brackets may be left out. Setting `flat`, `jump`, `
 | `enough` | Once, when every condition has the trials that it wants |
 | `error` | A message was refused, and changed nothing. `message` says why. The session goes on, unless this was its first line, or the server is full, is shutting down or has waited too long |
 
+### When a sound lags its marker
+Here a word is heard 3 samples after its marker, and a tone at once:
+
+    > {"type":"setup","channels":["Cz"],"reference":[],"before":2,"after":2,"retain":20,"conditions":{"tone":1,"word":1},"delays":{"word":3}}
+    < {"type":"ready","trial_size":4}
+    > {"type":"marker","sample":2,"condition":"word"}
+    > {"type":"marker","sample":3,"condition":"tone"}
+    > {"type":"samples","first":0,"rows":[[0],[2],[5],[3],[1],[7],[4]]}
+    < {"type":"trial","sample":3,"condition":"tone","values":[[-1.500,1.500,-0.500,-2.500]]}
+    < {"type":"average","condition":"tone","trials":1,"values":[[-1.500,1.500,-0.500,-2.500]]}
+    < {"type":"trial","sample":2,"condition":"word","values":[[1.000,-1.000,5.000,2.000]]}
+    < {"type":"average","condition":"word","trials":1,"values":[[1.000,-1.000,5.000,2.000]]}
+    < {"type":"enough"}
+
+The word's window is samples 3 to 6, but its answer still has the `sample` that the recorder sent. The tone is answered first because its window ends first, at sample 4. Markers that come due at the same row, or at `end`, are answered in the order of their `sample`, and then of their arrival.
+
+For a trigger that marks a sound after it has begun, give a negative delay, and add as many samples to `retain`. The setup doesn't check that, and a marker whose window is no longer retained is missed. The `from` of an `exclude` or a `restore` is a sample of the recording, and no delay moves it.
+
 ### When an electrode fails
 Here Pz dies at sample 4, and is mended by sample 12:
 
@@ -93,6 +112,8 @@ Here Pz dies at sample 4, and is mended by sample 12:
 Each message says that the channel is excluded, or isn't, at every sample from `from` on, whatever earlier messages said about those samples. `from` may be past or future, and at first nothing is excluded. Rows still need a valid reading for every channel.
 
 A trial *leaves out* each channel that's excluded at any sample of its window, going by the messages taken before it's answered. Answers already given stand, and so does their part in the averages. No check looks at a left-out channel, and the reference is the mean of the reference channels that remain.
+
+**One average can therefore mix trials with different references.** Leaving out one channel of a common average changes the reference of all the others, and their own `counts` don't show it. To rule that out, name every reference channel in `essential`, so that such trials are rejected.
 
 Too little remains, and the trial is rejected as `excluded`, if it leaves out any of these:
 - an essential channel
@@ -120,7 +141,7 @@ The largest session needs about 270 MB, and the server admits only as many as co
 The proofs run from each request, once it's parsed, to each reply, before it's written as JSON. They hold for any requests in any order, for as long as the connection lasts.
 
 **What comes in**
-- A first message that's a valid setup within the quotas starts a session, and nothing else does. The session has the channels, reference, essential channels, lengths, conditions, limits, `flat_samples` (or its default) and checked channels that were asked for. Its first reply is `ready`, with the right trial size, and a second setup gets an error.
+- A first message that's a valid setup within the quotas starts a session, and nothing else does. The session has the channels, reference, essential channels, lengths, conditions, delays (or 0), limits, `flat_samples` (or its default) and checked channels that were asked for. Its first reply is `ready`, with the right trial size, and a second setup gets an error.
 - No block or marker is passed over. A block is taken whole, with its rows numbered from `first`, unless a row goes back, passes the last number or has the wrong width. A marker is taken unless its condition is unknown, it was taken before, or it would pass a quota. One that isn't taken gets an error, and changes nothing.
 - No exclude or restore is passed over. Each is taken and confirmed, unless its channel is unknown or it would pass the quota, and then it gets an error and changes nothing. It sets just its own channel, at just the samples from `from` on. Nothing is excluded at first, and no other message changes what is.
 - A reading or a limit is within 0.501 nanovolts of the number that was parsed.
@@ -128,7 +149,7 @@ The proofs run from each request, once it's parsed, to each reply, before it's w
 
 **Trials**
 - An accepted trial leaves out just the channels that are excluded at some sample of its window when it's answered, and keeps every essential channel.
-- It has exactly `before` + `after` samples on each channel that it keeps. They're the ones that were sent around its marker, less the mean of the reference channels that remain, and leveled to within half a nanovolt.
+- It has exactly `before` + `after` samples on each channel that it keeps. They're the ones that were sent around its sound, less the mean of the reference channels that remain, and leveled to within half a nanovolt. Position `before` is the marker's sample plus its condition's delay.
 - Whatever readings a left-out channel has, they change nothing in that trial's answer, or in what it adds to an average.
 - A marker is missed just when its window begins before the retained samples as it arrives. Any other marker is `incomplete` only if a sample of its window was never taken, so overlapping trials each get their full window, however the samples are split into blocks.
 - A trial with a full window is rejected as `excluded` just when too little remains, with just the channels that it leaves out. If enough remains, it's accepted just when the channels that it keeps pass every check. Otherwise its reason is the first of `flat`, `jump`, `blink` and `drift` that applies, with just the channels that show it.
@@ -137,7 +158,8 @@ The proofs run from each request, once it's parsed, to each reply, before it's w
 
 **Answers and counts**
 - Each marker that's taken is just one of accepted, rejected, missed or waiting, and is counted under its own condition.
-- A waiting marker is answered when its window has passed or the recorder sends `end`, and before the next request is read. The earliest sample goes first, and ties go in order of arrival.
+- A waiting marker is answered when its window has passed or the recorder sends `end`, and before the next request is read. Of those that are due, the earliest `sample` goes first, whatever its delay, and ties go in order of arrival.
+- Every answer has the `sample` and the condition that the recorder sent.
 - No marker is answered twice, or without being taken. After `end` none waits, each has had its answer, and the last reply is a summary whose counts are those of the answers that were sent.
 - Each `status` is answered with the counts so far.
 - An average, and a condition in a status or a summary, has `counts` just when some channel was left out of one of its accepted trials. Each is the number of those trials that kept its channel.
@@ -145,6 +167,7 @@ The proofs run from each request, once it's parsed, to each reply, before it's w
 
 **Where the proofs stop.** They take the operating system's reads on trust, and a reply counts as sent once the listener has it. They don't show that a connection lasts until `end`. These are only tested:
 - Reading and writing JSON, which includes a setup's other defaults and the range of each field, and the wording of errors.
+- That a session with no delays, or only zeros, gets the same replies as before there were delays. Its speed was compared by hand.
 - That no stray `ready`, `excluded`, `restored`, `status`, `summary` or `error` is sent.
 - That a rejection lists its channels once each and in order, and which way a baseline's half rounds.
 - That the quotas are the numbers above, and the timeouts, shutdown and memory.
