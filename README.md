@@ -138,19 +138,19 @@ Each channel is averaged over the condition's accepted trials that kept it, and 
 The largest session needs about 270 MB, and the server admits only as many as could all be that large (37 with 24 GiB). But it always admits one, so give it at least 400 MB, or a large session may be cut off without an error. It runs on one core, where a minute of 256 channels at 2,048 Hz, with a trial each second, took 3 s.
 
 ## What's proved, and what's tested
-The proofs run from each request, once it's parsed, to each reply, before it's written as JSON. They hold for any requests in any order, for as long as the connection lasts.
+The proofs run from each request, once it's parsed, to each reply, before it's written as JSON. They hold for any requests in any order, for as long as the connection lasts. A *quota* is one of the counts under "Limits".
 
 **What comes in**
-- A first message that's a valid setup within the quotas starts a session, and nothing else does. The session has the channels, reference, essential channels, lengths, conditions, delays (or 0), limits, `flat_samples` (or its default) and checked channels that were asked for. Its first reply is `ready`, with the right trial size, and a second setup gets an error.
+- A first message that's a valid setup within the quotas starts a session, and nothing else does. The session has every setting that was asked for, and the right default for `flat_samples`, `blink_channels` and a condition's delay. Its first reply is `ready`, with the right trial size, and a second setup gets an error.
 - No block or marker is passed over. A block is taken whole, with its rows numbered from `first`, unless a row goes back, passes the last number or has the wrong width. A marker is taken unless its condition is unknown, it was taken before, or it would pass a quota. One that isn't taken gets an error, and changes nothing.
 - No exclude or restore is passed over. Each is taken and confirmed, unless its channel is unknown or it would pass the quota, and then it gets an error and changes nothing. It sets just its own channel, at just the samples from `from` on. Nothing is excluded at first, and no other message changes what is.
-- A reading or a limit is within 0.501 nanovolts of the number that was parsed.
+- Rounding changes a reading, or a check's limit, by at most 0.501 nanovolts.
 - Nothing that a recorder sends can make its session panic, by an overflow or otherwise. That leaves out running short of memory or time.
 
 **Trials**
 - An accepted trial leaves out just the channels that are excluded at some sample of its window when it's answered, and keeps every essential channel.
 - It has exactly `before` + `after` samples on each channel that it keeps. They're the ones that were sent around its sound, less the mean of the reference channels that remain, and leveled to within half a nanovolt. Position `before` is the marker's sample plus its condition's delay.
-- Whatever readings a left-out channel has, they change nothing in that trial's answer, or in what it adds to an average.
+- Whatever valid readings a left-out channel has, they change nothing in that trial's answer, or in what it adds to an average. But a NaN, a `null` or a reading over 10 V gets its whole block refused, even on an excluded channel.
 - A marker is missed just when its window begins before the retained samples as it arrives. Any other marker is `incomplete` only if a sample of its window was never taken, so overlapping trials each get their full window, however the samples are split into blocks.
 - A trial with a full window is rejected as `excluded` just when too little remains, with just the channels that it leaves out. If enough remains, it's accepted just when the channels that it keeps pass every check. Otherwise its reason is the first of `flat`, `jump`, `blink` and `drift` that applies, with just the channels that show it.
 - A flat stretch on a channel that's checked and kept is found wherever it is in the window, and no accepted value of a checked channel is further than `drift` from its baseline, unless that check is off.
@@ -158,14 +158,14 @@ The proofs run from each request, once it's parsed, to each reply, before it's w
 
 **Answers and counts**
 - Each marker that's taken is just one of accepted, rejected, missed or waiting, and is counted under its own condition.
-- A waiting marker is answered when its window has passed or the recorder sends `end`, and before the next request is read. Of those that are due, the earliest `sample` goes first, whatever its delay, and ties go in order of arrival.
+- A waiting marker is answered at the first row that ends or passes its window, or else at `end`, and before the next request is read. Markers that come due at the same row, or at `end`, go in the order of their `sample`, and then of their arrival. So with delays, the answers to one block may not be in the order of their `sample`.
 - Every answer has the `sample` and the condition that the recorder sent.
 - No marker is answered twice, or without being taken. After `end` none waits, each has had its answer, and the last reply is a summary whose counts are those of the answers that were sent.
 - Each `status` is answered with the counts so far.
 - An average, and a condition in a status or a summary, has `counts` just when some channel was left out of one of its accepted trials. Each is the number of those trials that kept its channel.
 - `enough` is sent once, after just the trial that gives every condition what it wants.
 
-**Where the proofs stop.** They take the operating system's reads on trust, and a reply counts as sent once the listener has it. They don't show that a connection lasts until `end`. These are only tested:
+**Where the proofs stop.** They take the operating system's reads on trust. They don't show that a reply that's sent reaches the recorder, or that a connection lasts until `end`. These are only tested:
 - Reading and writing JSON, which includes a setup's other defaults and the range of each field, and the wording of errors.
 - That a session with no delays, or only zeros, gets the same replies as before there were delays. Its speed was compared by hand.
 - That no stray `ready`, `excluded`, `restored`, `status`, `summary` or `error` is sent.
