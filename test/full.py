@@ -1,30 +1,63 @@
 #!/usr/bin/env python3
-"""Runs the built server with the memory for three sessions, and has more recorders connect."""
+"""Runs the built server with the memory for a few sessions, and has more recorders connect."""
 import json
 import os
 import socket
 import subprocess
 import time
+from contextlib import contextmanager
 
 PORT = int(os.environ["PORT"])
 READY = {"type": "ready", "trial_size": 2}
 FULL = {"type": "error", "message": "the server is full"}
 
+TINY = dict(channels=["Cz"], reference=[], before=1, after=1, retain=2, conditions={"tone": 1})
+LARGE = dict(channels=[f"E{i}" for i in range(256)], reference=[], before=400, after=3500,
+             retain=31_000, conditions={f"c{i}": 1 for i in range(8)})
 
-def connect():
-    return socket.create_connection(("127.0.0.1", PORT), timeout=60).makefile("rw")
+
+@contextmanager
+def server_with(memory):
+    command = [os.environ["PROGRAM"], "--listen", f"127.0.0.1:{PORT}"]
+    environment = {**os.environ, "STET_MEMORY": memory}
+    with subprocess.Popen(command, stdout=subprocess.PIPE, env=environment) as server:
+        try:
+            assert server.stdout.readline().startswith(b"listening on")
+            yield
+        finally:
+            server.terminate()
+    assert server.returncode == 0
 
 
-def ask(stream, kind, **fields):
+def connect(caller=1):
+    """Each caller has a loopback address of its own."""
+    source = (f"127.0.0.{caller}", 0)
+    return socket.create_connection(("127.0.0.1", PORT), 60, source).makefile("rw")
+
+
+def tell(stream, kind, **fields):
     print(json.dumps({"type": kind, **fields}), file=stream, flush=True)
+
+
+def reply(stream):
     return json.loads(stream.readline())
 
 
-def set_up(stream):
-    return ask(stream, "setup", channels=["Cz"], reference=[], before=1, after=1, retain=2,
-               conditions={"tone": 1})
+def ask(stream, kind, **fields):
+    tell(stream, kind, **fields)
+    return reply(stream)
 
 
+def set_up(stream, setup=TINY):
+    return ask(stream, "setup", **setup)
+
+
+def leave(stream):
+    assert ask(stream, "end")["type"] == "summary"
+    assert stream.read() == ""
+
+
+@server_with("2G")
 def crowd():
     resting = [connect(), connect()]
     assert [set_up(stream) for stream in resting] == [READY, READY]
@@ -40,21 +73,30 @@ def crowd():
     assert set_up(connect()) == FULL
     assert [ask(stream, "status")["type"] for stream in resting] == ["status"] * 3
 
-    assert ask(resting[0], "end")["type"] == "summary"
-    assert resting[0].read() == ""
+    leave(resting[0])
     assert set_up(connect()) == READY
 
 
+@server_with("400M")
+def second_large_session():
+    first = connect(1)
+    assert set_up(first, LARGE)["type"] == "ready"
+    for start in range(0, 31_000, 100):
+        tell(first, "samples", first=start, rows=[[n % 10] * 256 for n in range(100)])
+    assert ask(first, "marker", sample=1000, condition="c0")["type"] == "trial"
+    assert reply(first)["trials"] == 1
+
+    assert set_up(connect(2), LARGE) == FULL
+    assert ask(first, "marker", sample=2000, condition="c0")["type"] == "trial"
+    assert reply(first)["trials"] == 2
+
+    leave(first)
+    assert set_up(connect(2), LARGE)["type"] == "ready"
+
+
 def main():
-    command = [os.environ["PROGRAM"], "--listen", f"127.0.0.1:{PORT}"]
-    environment = {**os.environ, "STET_MEMORY": "2G"}
-    with subprocess.Popen(command, stdout=subprocess.PIPE, env=environment) as server:
-        try:
-            assert server.stdout.readline().startswith(b"listening on")
-            crowd()
-        finally:
-            server.terminate()
-    assert server.returncode == 0
+    crowd()
+    second_large_session()
 
 
 if __name__ == "__main__":
