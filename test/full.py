@@ -94,8 +94,36 @@ def second_large_session():
     assert set_up(connect(2), LARGE)["type"] == "ready"
 
 
+def has_places_for(callers):
+    """They all get a place, nobody else does, and one that leaves frees just one."""
+    def is_full():
+        return all(set_up(connect(caller)) == FULL for caller in (1, 100, 101, 102))
+
+    sessions = []
+    for caller in callers:
+        sessions.append(connect(caller))
+        assert set_up(sessions[-1]) == READY
+    assert is_full()
+
+    leave(sessions.pop())
+    sessions.append(connect(200))
+    assert set_up(sessions[-1]) == READY
+    assert is_full()
+    assert all(ask(stream, "status")["type"] == "status" for stream in sessions)
+
+
+def places_go_by_memory_alone():
+    sizes = {"400M": 1, "512M": 1, "640M": 1, "1279M": 1, "1280M": 2, "2G": 3}
+    for memory, places in sizes.items():
+        for callers in ([1, 1, 1], [1, 2, 2], [1, 2, 3]):
+            print(f"{memory}, called by {callers[:places]}", flush=True)
+            with server_with(memory):
+                has_places_for(callers[:places])
+
+
 def main():
     crowd()
+    places_go_by_memory_alone()
     second_large_session()
 
 
