@@ -16,6 +16,7 @@
 10. Whatever valid readings a left-out channel has, they change nothing in that trial's answer, or in what the trial adds to an average.
 11. Every answer names its marker just as the recorder sent it, whatever its delay.
 12. A session with no delays, or only zeros, gets the replies that it would from a server without `delays`, about as quickly.
+13. With at least 400 MB, a recorder that got `ready` never loses its session to another caller, from any address.
 
 ## Other rules that a user would notice
 - Readings and limits are rounded to the nearest nanovolt as they come in. Each mean (the reference, the baseline and an average) is rounded to the nearest nanovolt too, with a half going up.

@@ -135,7 +135,7 @@ Each channel is averaged over the condition's accepted trials that kept it, and 
 | Markers in a session, and those waiting for samples | 1,000,000 and 10,000 |
 | Excludes and restores in a session, together | 10,000 |
 
-The largest session needs about 270 MB, and the server admits only as many as could all be that large (37 with 24 GiB). But it always admits one, so give it at least 400 MB, or a large session may be cut off without an error. It runs on one core, where a minute of 256 channels at 2,048 Hz, with a trial each second, took 3 s.
+The largest session needs about 270 MB, and the server admits only as many as could all be that large (one with 400 MB, three with 2 GB and 37 with 24 GiB), whichever addresses they call from. But it always admits one, so give it at least 400 MB, or a large session may be cut off without an error. It runs on one core, where a minute of 256 channels at 2,048 Hz, with a trial each second, took 3 s.
 
 ## What's proved, and what's tested
 The proofs run from each request, once it's parsed, to each reply, before it's written as JSON. They hold for any requests in any order, for as long as the connection lasts. A *quota* is one of the counts under "Limits".

@@ -17,12 +17,18 @@ const longest_pause = 1h
 // sessions as could all do so.
 const session_memory = 320 << 20
 
-pub const options: listener.Options = listener.Options {
-  shutdown_timeout: transcript.shutdown_grace + 2s,
-  read_timeout: 60s,
-  files_per_connection: 0,
-  memory_per_connection: session_memory,
-  limits: tasks.Limits { cpu: :per_slice(10s), memory: 2 * session_memory },
+pub fn options() -> listener.Options {
+  as_many_as_fit = listener.Options {
+    shutdown_timeout: transcript.shutdown_grace + 2s,
+    read_timeout: 60s,
+    files_per_connection: 0,
+    memory_per_connection: session_memory,
+    limits: tasks.Limits { cpu: :per_slice(10s), memory: 2 * session_memory },
+    behind_proxy: true,  // so that a caller's address has no bearing on whether it gets a place
+  }
+
+  // Unless it's given the number, the listener may add a place for a new address.
+  listener.Options { ..as_many_as_fit, max_connections: as_many_as_fit.effective_max_connections() }
 }
 
 pub fn handle_connection(edit connection: Connection) {
