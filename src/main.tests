@@ -368,6 +368,47 @@ test "a line that's left unfinished for a minute ends its session" with scenario
   })
 }
 
+// A scene has no limit on memory, so this stands in for main on a machine with room for one
+// session.
+fn serve_one_place() -> u8 {
+  has_listened = listener.serve(
+    "127.0.0.1",
+    8090,
+    listener.Options { ..talk.options(), max_connections: 1 },
+    _ => {},
+    connection => talk.handle_connection(edit connection),
+    talk.send_goodbye,
+  )
+  if has_listened { 0 } else { 1 }
+}
+
+const server_is_full: Text = error("the server is full")
+
+test "a recorder keeps its place while it sends a long line at 100 bytes a second" with scenarios {
+  scenarios.run(serve_one_place, () => {
+    expect send(setup) == [ready]
+    line = samples(0, json.encode(List.filled(1300, [1, 2]))).pad_end(7999) + "\n"
+    for second in 0..80 {
+      expect exchange(line[100 * second..100 * (second + 1)]) == []
+      if second is (30 | 70) { expect last_words(setup) == server_is_full }
+    }
+
+    expect next_sample() == 1300
+  })
+}
+
+test "a connection that has sent no setup for 5 seconds gives way" with scenarios {
+  so_far = each("", setup[..20])
+  scenarios.run(serve_one_place, () => {
+    expect exchange(so_far, on: "stranger") == []
+    wait(3s)
+    expect last_words(setup) == server_is_full
+    wait(2s)
+    expect send(setup) == [ready]
+    expect write_bytes("stranger", "", 1s).is_closed()
+  })
+}
+
 test "a shutdown tells an idle recorder, and doesn't wait for it" with scenarios {
   with_server(() => {
     expect send(setup) == [ready]
