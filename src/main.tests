@@ -397,6 +397,41 @@ test "a recorder keeps its place while it sends a long line at 100 bytes a secon
   })
 }
 
+// A recorder sends this many bytes, and then stops for less than any timeout.
+type Spurt { bytes: u8, rest: Rest } where bytes >= 1
+
+table Rest | length: Duration {
+  brief    | 0s
+  short    | 6s
+  long     | 55s
+}
+
+test "however a recorder paces its lines, a newcomer is refused and changes none of its replies" (
+  spurts: [Spurt; 8],
+) with scenarios {
+  lines: List<Text> = [
+    marker(2),
+    "not a message",
+    samples(0, "[[0,0],[1,1],[9,0],[1,1]]").pad_end(2048),  // The spurts can't get past this.
+    `{"type":"end"}`,
+  ]
+  text = lines.join("\n") + "\n"
+  scenarios.run(serve_one_place, () => {
+    undisturbed = exchange("{setup}\n{text}", on: "alone")
+    scenarios.close("alone")
+
+    var replies = send(setup), sent = 0
+    for spurt in spurts {
+      replies += exchange(text[sent..sent + spurt.bytes])
+      sent += spurt.bytes
+      wait(spurt.rest.length)
+      expect last_words(setup) == server_is_full
+    }
+
+    expect replies + exchange(text[sent..]) == undisturbed
+  })
+}
+
 test "a connection that has sent no setup for 5 seconds gives way" with scenarios {
   so_far = each("", setup[..20])
   scenarios.run(serve_one_place, () => {

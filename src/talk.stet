@@ -86,6 +86,10 @@ fn run_session(edit connection: Connection, edit sent: Transcript, edit session:
   proved require is_caught_up(sent, session) and not session.has_ended
   claim identical(session.plan, old session.plan)
 
+  // The listener makes room by ending a read, and may never do that to a session.
+  proved require connection.evict_when_full is :never
+  claim before read_request(reading, _) { reading.evict_when_full is :never }
+
   // Samples, markers and the end come only from the recorder, and none of them is passed over.
   claim never uses Session.add_sample except [add_samples]
   claim never uses Session.add_marker except [add_marker]
