@@ -71,6 +71,7 @@ pub fn handle_connection(edit connection: Connection) {
     first else return sent.refuse(edit connection, "the first message must be a setup")
   plan = Plan(setup) catch e { return sent.refuse(edit connection, e.problem) }
   connection.idle_timeout = longest_pause
+  connection.evict_when_full = :never
   sent.send(edit connection, :ready(Ready { trial_size: plan.trial_size() }))
 
   var session = Session(plan)

@@ -77,15 +77,20 @@ def crowd():
     assert set_up(connect()) == READY
 
 
+def large_session():
+    """Fills the retained samples, and gets one trial."""
+    stream = connect()
+    assert set_up(stream, LARGE)["type"] == "ready"
+    for first in range(0, 31_000, 100):
+        tell(stream, "samples", first=first, rows=[[n % 10] * 256 for n in range(100)])
+    assert ask(stream, "marker", sample=1000, condition="c0")["type"] == "trial"
+    assert reply(stream)["trials"] == 1
+    return stream
+
+
 @server_with("400M")
 def second_large_session():
-    first = connect(1)
-    assert set_up(first, LARGE)["type"] == "ready"
-    for start in range(0, 31_000, 100):
-        tell(first, "samples", first=start, rows=[[n % 10] * 256 for n in range(100)])
-    assert ask(first, "marker", sample=1000, condition="c0")["type"] == "trial"
-    assert reply(first)["trials"] == 1
-
+    first = large_session()
     assert set_up(connect(2), LARGE) == FULL
     assert ask(first, "marker", sample=2000, condition="c0")["type"] == "trial"
     assert reply(first)["trials"] == 2
