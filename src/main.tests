@@ -1085,3 +1085,67 @@ test "no delays, or only zeros, leave a window around its marker" with scenarios
     }
   })
 }
+
+const m1: List<F64> = [0.0, 2.0, 9.0, 4.0]
+
+fn against_m1(channels: [Text], fields: [Text] = []) -> Text {
+  roomy_setup(channels, fields + [`"reference":["M1"]`])
+}
+
+// The answer without the decimals of its whole values.
+fn brief_answer(setup_line: Str, window: [List<F64>]) -> Text {
+  answer_to(setup_line, window).replace(".000", "")
+}
+
+test "an electrode that's bridged to the reference is flat, unless that check is off"
+    with scenarios {
+  with_server(() => {
+    expect brief_answer(against_m1(["Cz", "M1"]), [m1, m1]) == "flat on Cz"
+    expect brief_answer(against_m1(["Cz", "M1"], [`"flat":null`]), [m1, m1])
+      == "accepted [[0,0,0,0],[0,0,0,0]]"
+  })
+}
+
+test "a bridge goes by the same flat and flat_samples, whatever its offset" with scenarios {
+  with_server(() => {
+    usual = against_m1(["Cz", "M1"])
+    barely: List<F64> = [100.0, 102.0, 109.0, 104.5]
+    expect brief_answer(usual, [[100.0, 102.0, 109.0, 104.499], m1]) == "flat on Cz"
+    expect brief_answer(usual, [barely, m1]) == "accepted [[0,0,0,0.500],[0,0,0,0]]"
+    expect brief_answer(against_m1(["Cz", "M1"], [`"flat_samples":3`]), [barely, m1])
+      == "flat on Cz"
+  })
+}
+
+test "a bridged electrode is let through if it's unchecked or left out" with scenarios {
+  with_server(() => {
+    channels: List<Text> = ["Cz", "Pz", "M1"]
+    window: List<List<F64>> = [m1, [0.0, 4.0, 8.0, 6.0], m1]
+    expect brief_answer(against_m1(channels), window) == "flat on Cz"
+    expect brief_answer(against_m1(channels, [`"unchecked":["Cz"]`]), window)
+      == "accepted [[0,0,0,0],[-1,1,-2,1],[0,0,0,0]]"
+
+    block = samples(0, "[[0,0,0],[2,4,2],[9,8,9],[4,6,4]]")
+    expect answers([against_m1(channels), exclude("Cz"), block, marker(2)])[0]
+      == trial_reply(2, "[null,[-1,1,-2,1],[0,0,0,0]]")
+  })
+}
+
+test "dead and bridged electrodes are listed together, once each and in order" with scenarios {
+  with_server(() => {
+    three = against_m1(["Cz", "Pz", "M1"])
+    dead = List.filled(4, 7.0)
+    expect brief_answer(three, [m1, dead, m1]) == "flat on Cz, Pz"
+    expect brief_answer(three, [dead, m1, m1]) == "flat on Cz, Pz"
+    expect brief_answer(three, [dead, m1, dead]) == "flat on Cz, M1"
+  })
+}
+
+test "two references may read alike, but another channel can't read their mean" with scenarios {
+  with_server(() => {
+    mastoids = roomy_setup(["Cz", "M1", "M2"], [`"reference":["M1","M2"]`])
+    expect brief_answer(mastoids, [[0.0, 4.0, 8.0, 6.0], m1, m1])
+      == "accepted [[-1,1,-2,1],[0,0,0,0],[0,0,0,0]]"
+    expect brief_answer(mastoids, [[0.0, 3.0, 6.0, 5.0], m1, [0.0, 4.0, 3.0, 6.0]]) == "flat on Cz"
+  })
+}
