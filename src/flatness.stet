@@ -1,13 +1,13 @@
 // Looks for a flat stretch in one channel's readings, as quickly for a long one as a short one.
 import ./volts { Reading }
 
-spec fn is_flat(readings: [Reading], limit: Size?) -> Bool {
+spec fn is_flat(readings: [Int], limit: Size?) -> Bool {
   limit is some(least) and every high in readings {
     every low in readings { high - low < least }
   }
 }
 
-pub spec fn has_flat_stretch(readings: [Reading], size: Size, limit: Size?) -> Bool {
+pub spec fn has_flat_stretch(readings: [Int], size: Size, limit: Size?) -> Bool {
   any start in 0..readings.size - size + 1 { is_flat(readings[start..start + size], limit) }
 }
 

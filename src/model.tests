@@ -236,6 +236,11 @@ fn Model.counts_field(self, condition: Size) -> Text {
 
 fn Model.heard_at(self, mark: Mark) -> Int { mark.sample + (@delays[mark.condition] else 0) }
 
+fn Model.stays_still(self, values: [Int]) -> Bool {
+  @flat is some(limit)
+    and any end in @flat_samples..=values.size { spread(values[end - @flat_samples..end]) < limit }
+}
+
 fn Model.answer(edit self, mark: Mark) {
   heard = @heard_at(mark)
   var rows = List<List<Int>>()
@@ -261,10 +266,8 @@ fn Model.answer(edit self, mark: Mark) {
   checked =
     @channels_where(role => role.checks is not :unchecked).filter(at => not left_out.has(at))
   dead = checked.filter(channel => {
-    readings = rows.map(row => row[channel])
-    @flat is some(limit) and any end in @flat_samples..=rows.size {
-      spread(readings[end - @flat_samples..end]) < limit
-    }
+    @stays_still(rows.map(row => row[channel]))
+      or (not @shape.channels[channel].is_reference and @stays_still(waves[channel]))
   })
 
   if not dead.is_empty() { return @reject(mark, "flat", dead) }

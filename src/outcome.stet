@@ -1,6 +1,7 @@
 // Decides what becomes of one marker, once its window has passed.
 import ./artifacts { Finding }
 import ./exclusions { Exclusions }
+import ./flatness { has_flat_stretch }
 import ./plan { Plan }
 import ./recording { Recording, SoundSample }
 import ./trial { Trial, has_shape, is_trial_of, keeps }
@@ -63,6 +64,15 @@ pub fn judge(
     every channel in plan.criteria.checked {
       if waves[channel] is some(wave) {
         every value in wave { value.abs() <= limit }
+      }
+    }
+  }
+
+  // Whatever made it so, no checked channel outside the reference brings an average a flat stretch.
+  claim if result is :accepted(waves) {
+    every channel in plan.criteria.checked {
+      if waves[channel] is some(wave) and not plan.reference.has(channel) {
+        not has_flat_stretch(wave, plan.criteria.flat_samples, plan.criteria.flat)
       }
     }
   }
