@@ -11,17 +11,19 @@
 5. A trial with a lost sample, or with a blink, a jump, a drift or a flat stretch on a channel that it keeps and where the setup looks for one, by the setup's limits, is never accepted and never joins an average. A trial with a full window whose kept channels pass all four checks is rejected just when too little remains, as README.md defines that.
 6. Every marker gets exactly one answer, if the recorder ends its session.
 7. "Enough" is said once, as soon as every condition has the trials that it wants, and never before.
-8. With `flat_samples` at the trial size and `drift` off, a full window that leaves nothing out is rejected just for a channel that's flat throughout, a jump or a blink.
+8. With `flat_samples` at the trial size and `drift` off, a full window that leaves nothing out is rejected just for a channel that's flat throughout (in either way that README.md gives), a jump or a blink.
 9. A trial leaves out just the channels that are excluded at some sample of its window, going by the messages taken before it's answered. An answer that was given stands, and so does its part in an average.
 10. Whatever valid readings a left-out channel has, they change nothing in that trial's answer, or in what the trial adds to an average.
 11. Every answer names its marker just as the recorder sent it, whatever its delay.
 12. A session with no delays, or only zeros, gets the replies that it would from a server without `delays`, about as quickly.
 13. With at least 400 MB, a recorder that got `ready` never loses its session to another caller, from any address.
+14. In an accepted trial, no checked channel outside the reference has a flat stretch in its values, unless `flat` is off.
 
 ## Other rules that a user would notice
 - Readings and limits are rounded to the nearest nanovolt as they come in. Each mean (the reference, the baseline and an average) is rounded to the nearest nanovolt too, with a half going up.
 - A blink is a large swing from a channel's lowest value to its highest, whatever its shape, and a jump is a large step between two neighboring samples.
-- Flatness is judged before the reference is subtracted, and samples outside the window don't count toward a flat stretch.
+- Samples outside the window don't count toward a flat stretch.
+- A `flat` rejection doesn't tell a dead electrode from a bridged one. It lists every channel that's flat either way, once each, in the setup's order.
 - Averaging goes on after `enough`. Later trials join their condition's average until the recorder ends the session.
 - A marker that repeats an earlier one's sample and condition is refused, even if that one was missed or rejected. Two conditions may share a sample, or a sound.
 - Samples can't go back or be sent again. A block with any fault is refused whole, so its samples count as lost unless it's corrected before the next block.

@@ -40,7 +40,7 @@ Keep reading while you send, since the server waits for a recorder that doesn't 
 | `retain` | How many of the latest samples are kept, at least `before` + `after`. A marker is in time if its sound is at most `retain` − `before` samples behind the next sample to come |
 | `conditions` | Each condition's name, and how many accepted trials are enough |
 | `delays` (`{}`) | For any of the conditions, the number of samples from a marker to its sound: a whole number from −1,000,000 to 1,000,000. One that isn't named has 0. A `null`, or a name that's unknown or repeated, refuses the setup |
-| `flat` (0.5) | A channel is flat if, anywhere in the window, it has `flat_samples` readings in a row whose highest and lowest differ by less than this. That's judged before the reference is subtracted |
+| `flat` (0.5) | A channel is flat if, anywhere in the window, it has `flat_samples` readings in a row whose highest and lowest differ by less than this. That's judged before the reference is subtracted. A channel that isn't in `reference` is judged afterward too, which catches an electrode that's bridged to the reference |
 | `flat_samples` (half the trial) | A whole number from 2 to the trial size, even if `flat` is off, and never `null`. The default is half the trial size, rounded up, but at least 20, or the whole trial if that's shorter |
 | `jump` (50) | A channel jumps if two neighboring samples of the trial differ by more than this |
 | `blink` (150) | A channel shows a blink if its highest and lowest values in the trial differ by more than this |

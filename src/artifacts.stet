@@ -13,6 +13,7 @@ pub data Criteria {
   drift: Size?,
   checked: List<Size>,         // where to look for flatness, jumps and drifts
   blink_channels: List<Size>,  // where to look for blinks
+  in_reference: List<Bool>,    // for each channel, whether the reference names it
 }
 
 // They're looked for in this order, since a dead or popping electrode can also look like a blink,
@@ -22,7 +23,9 @@ pub type Artifact = flat | jump | blink | drift
 pub data Finding { artifact: Artifact, channels: List<Size> }
 
 pub fn Criteria.fits(self, channels: Size) -> Bool {
-  @checked.all(channel => channel < channels) and @blink_channels.all(channel => channel < channels)
+  @checked.all(channel => channel < channels)
+    and @blink_channels.all(channel => channel < channels)
+    and @in_reference.size == channels
 }
 
 spec fn has_jump(wave: [Int], limit: Size?) -> Bool {
@@ -35,9 +38,9 @@ spec fn has_swing(wave: [Int], limit: Size?) -> Bool {
   }
 }
 
-// Flatness is judged on the readings. Once the reference is subtracted, a dead electrode carries
-// the reference's signal, and a lone reference channel is all zeros. A left-out channel shows
-// nothing.
+// A dead electrode is flat in its readings, and one that's bridged to the reference is flat in its
+// wave. A healthy reference channel may have a flat wave too, so that doesn't count. A left-out
+// channel shows nothing.
 pub spec fn Criteria.shows(
   self,
   artifact: Artifact,
@@ -48,7 +51,10 @@ pub spec fn Criteria.shows(
   some(some(readings)) = window.get(channel) else return false
   some(some(wave)) = waves.get(channel) else return false
   match artifact {
-    :flat => @checked.has(channel) and has_flat_stretch(readings, @flat_samples, @flat)
+    :flat => @checked.has(channel)
+      and (has_flat_stretch(readings, @flat_samples, @flat)
+        or (@in_reference.get(channel) is some(false)
+          and has_flat_stretch(wave, @flat_samples, @flat)))
     :jump => @checked.has(channel) and has_jump(wave, @jump)
     :blink => @blink_channels.has(channel) and has_swing(wave, @blink)
     :drift => @checked.has(channel) and has_swing(wave, @drift)
@@ -90,16 +96,20 @@ pub fn Criteria.inspect(self, window: Window, waves: Trial) -> Finding? {
   }
 
   proved require every place in waves {
-    if place is some(wave) { wave.size >= 1 }
+    if place is some(wave) { 2 <= @flat_samples <= wave.size }
   }
 
   claim (result is none) == @is_clean(window, waves)
   claim if result is some(found) { @is_reported(found, window, waves) }
 
   if @flat is some(limit) {
-    channels = @checked.filter(
-      channel => window[channel] is some(readings) and goes_flat(readings, @flat_samples, limit)
-    )
+    channels = @checked.filter(channel => {
+      readings = window[channel] else return false
+      wave = waves[channel] else return false
+      goes_flat(readings, @flat_samples, limit)
+        or (not @in_reference[channel] and goes_flat(wave, @flat_samples, limit))
+    })
+
     if not channels.is_empty() { return Finding { artifact: :flat, channels } }
   }
 

@@ -6,6 +6,7 @@ const criteria: Criteria = Criteria {
   drift: 40,
   checked: [0, 1],
   blink_channels: [1],
+  in_reference: [false, true],
 }
 
 const calm: List<Reading> = [0, 5, 0, 5]
@@ -18,7 +19,8 @@ const long_calm: List<Reading> = [0, 5, 0, 5, 0, 5]
 // With no reference, leveling makes no difference to any check.
 fn found(window: Window, by: Criteria = criteria) -> Text {
   size = window[0]?.size else panic("the first channel is kept")
-  finding = by.inspect(window, trial.of(window, [], 1, size)) else return "clean"
+  unreferenced = Criteria { ..by, in_reference: List.filled(window.size, false) }
+  finding = unreferenced.inspect(window, trial.of(window, [], 1, size)) else return "clean"
   "{finding.artifact.name} {finding.channels}"
 }
 

@@ -2,7 +2,7 @@ test "a still stretch is found wherever it is, if it's long enough" {
   for total in 2..=16 {
     for start in 0..total {
       for end in start + 1..=total {
-        readings = List.filled_by(total, at => Reading(if start <= at < end { -5 } else { at % 2 }))
+        readings = List.filled_by(total, at => if start <= at < end { -5 } else { at % 2 })
         for size in 2..=total { expect goes_flat(readings, size, 1) == (size <= end - start) }
       }
     }
@@ -11,7 +11,7 @@ test "a still stretch is found wherever it is, if it's long enough" {
 
 test "a slow ramp is flat only if a stretch of it climbs less than the limit" {
   slope = each(-1, 1)
-  ramp = List.filled_by(50, at => Reading(slope * at))
+  ramp = List.filled_by(50, at => slope * at)
   expect goes_flat(ramp, 10, 10)
   expect not goes_flat(ramp, 11, 10)
 }

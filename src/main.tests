@@ -300,11 +300,11 @@ test "recorders that stream at the same time each get their own averages" with s
     replies = simulate(only: [], () => tasks.map_index(3, i => {
       name = "recorder-{i}"
       expect send(setup, name) == [ready]
-      _ = tone(2, "standard", 10 * i, name)
+      _ = tone(2, "standard", 10 * (i + 1), name)
       tone(6, "standard", 2, name)[1]
     }))
 
-    expect replies == ["1.000", "6.000", "11.000"].map(peak => average("standard", 2, peak))
+    expect replies == ["6.000", "11.000", "16.000"].map(peak => average("standard", 2, peak))
   })
 }
 

@@ -64,6 +64,7 @@ pub type Plan {
     and 2 <= criteria.flat_samples <= before + after
   claim @channels.all_distinct(name => name) and @conditions.all_distinct(each => each.name)
   claim @reference.size <= @channels.size
+  claim every channel, is_in in @criteria.in_reference { is_in == @reference.has(channel) }
   claim every condition in @conditions { @least_delay <= condition.delay }
 
 pub data BadSetup { problem: Text }
@@ -111,6 +112,7 @@ pub spec fn Setup.asks_for(self, criteria: Criteria) -> Bool {
     and is_same_limit(criteria.drift, @drift)
     and every at, name in @channels {
       criteria.checked.has(at) != @unchecked.has(name)
+        and criteria.in_reference.get(at) == some(@reference.has(name))
         and criteria.blink_channels.has(at) == match @blink_channels {
           some(names) => names.has(name)
           none => not @unchecked.has(name)
@@ -210,6 +212,7 @@ fn Setup.criteria(self) -> Criteria fails BadSetup {
     drift: limit(@drift),
     checked,
     blink_channels,
+    in_reference: @channels.map(name => @reference.has(name)),
   }
 }
 

@@ -107,6 +107,27 @@ def longest_stretches():
         assert time.monotonic() - sent[0] < 5
 
 
+def longest_bridges():
+    """The same, where the stretches show only once a lively reference is subtracted."""
+    size = 500_000
+
+    def lines(stretch):
+        yield setup(2, 1, reference=["E0"], before=1, after=size - 1, retain=size,
+                    flat=(stretch - 1) / 1000, flat_samples=stretch)
+        for first in range(0, size, 25_000):
+            rows = [[n % 2 * 1000, n % 2 * 1000 + min(n, size - 2) / 1000]
+                    for n in range(first, first + 25_000)]
+            yield compact({"type": "samples", "first": first, "rows": rows})
+        sent.append(time.monotonic())
+        yield marker(1)
+
+    for stretch in (2, 1000, size // 2, size):
+        sent = []
+        answer = list(session(lines(stretch)))[1]
+        assert (answer["reason"], answer["channels"]) == ("flat", ["E1"]), answer
+        assert time.monotonic() - sent[0] < 5
+
+
 def most_markers():
     def lines():
         yield setup(1, 256, reference=[], before=1, after=1, retain=2)
@@ -221,8 +242,9 @@ def main():
     with subprocess.Popen(command, stdout=subprocess.PIPE) as server:
         try:
             assert server.stdout.readline().startswith(b"listening on")
-            for check in (most_channels, most_samples, longest_stretches, most_markers, most_changes,
-                          most_changes_in_one_trial, longest_delays, hostile_lines, many_recorders):
+            for check in (most_channels, most_samples, longest_stretches, longest_bridges,
+                          most_markers, most_changes, most_changes_in_one_trial, longest_delays,
+                          hostile_lines, many_recorders):
                 began = time.monotonic()
                 check()
                 print(f"{check.__name__}: {time.monotonic() - began:.1f} s", flush=True)
