@@ -1149,3 +1149,30 @@ test "two references may read alike, but another channel can't read their mean" 
     expect brief_answer(mastoids, [[0.0, 3.0, 6.0, 5.0], m1, [0.0, 4.0, 3.0, 6.0]]) == "flat on Cz"
   })
 }
+
+test "a setup whose blink check could never fire is refused, with advice that works"
+    with scenarios {
+  blind = each(
+    against_m1(["Cz", "M1"], [`"unchecked":["Cz"]`]),
+    against_m1(["Cz", "M1"], [`"unchecked":["Cz"]`, `"blink_channels":null`]),
+    against_m1(["Cz", "M1"], [`"blink_channels":["M1"]`]),
+    against_m1(["Cz", "M1"], [`"blink_channels":[]`]),
+    against_m1(["Cz", "M1"], [`"unchecked":["Cz","M1"]`]),
+    against_m1(["M1"]),
+  )
+  with_server(() => {
+    reply = last_words(blind)
+    expect gist([reply]) == ["error"] and reply.contains("blink") and reply.contains("null")
+    expect send(blind.replace(`"retain"`, `"blink":null,"retain"`)) == [ready]
+  })
+}
+
+test "one blink channel is enough, if it isn't the lone reference" with scenarios {
+  sighted = each(
+    against_m1(["Cz", "M1"], [`"blink_channels":null`]),
+    against_m1(["Cz", "M1"], [`"unchecked":["M1"]`]),
+    roomy_setup(["Cz", "M1"], [`"unchecked":["Cz"]`, `"reference":[]`]),
+    roomy_setup(["Cz", "M1"], [`"unchecked":["Cz"]`, `"reference":["Cz","M1"]`]),
+  )
+  with_server(() => { expect send(sighted) == [ready] })
+}
