@@ -55,6 +55,23 @@ fn judged(setup: Setup, excluded: [Name], rises: List<Reading> = [1000, 2000, 30
   judge(agreed, samples, aside, 1)
 }
 
+test "under any setup that's accepted with blink on, there's a blink that it catches" {
+  setup = Setup {
+    ..plain_setup(),
+    reference: some_channels(),
+    unchecked: some_channels(),
+    blink_channels: if each(false, true) { some_channels() } else { none },
+    flat: none,
+    jump: none,
+  }
+
+  _ = Plan(setup) catch _ { return }
+  expect channels.any(blinking => {
+    rises = channels.map(name => Reading(if name == blinking { 400_000 } else { 0 }))
+    judged(setup, [], rises) is :spoiled(Finding { artifact: :blink, .. })
+  })
+}
+
 test "a trial needs its essential channels, and at least one" {
   setup = Setup { ..plain_setup(), essential: ["Cz"] }
   expect judged(setup, ["Fp1", "M1"]) == :accepted([none, [0, 2000], none])

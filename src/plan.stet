@@ -67,6 +67,11 @@ pub type Plan {
   claim every channel, is_in in @criteria.in_reference { is_in == @reference.has(channel) }
   claim every condition in @conditions { @least_delay <= condition.delay }
 
+  // A blink check that's on has somewhere to look, besides a lone reference, which is all zeros.
+  claim if @criteria.blink is not none {
+    any channel in @criteria.blink_channels { @reference != [channel] }
+  }
+
 pub data BadSetup { problem: Text }
 
 // Whether `names` has only channels, and none of them twice.
