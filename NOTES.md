@@ -18,6 +18,7 @@
 12. A session with no delays, or only zeros, gets the replies that it would from a server without `delays`, about as quickly.
 13. With at least 400 MB, a recorder that got `ready` never loses its session to another caller, from any address.
 14. In an accepted trial, no checked channel outside the reference has a flat stretch in its values, unless `flat` is off.
+15. Every session with `blink` on has a blink channel that isn't its lone reference.
 
 ## Other rules that a user would notice
 - Readings and limits are rounded to the nearest nanovolt as they come in. Each mean (the reference, the baseline and an average) is rounded to the nearest nanovolt too, with a half going up.
@@ -33,7 +34,7 @@
 - A window that reaches back before the stream's first sample is incomplete, unless its marker is also late enough to be missed. Numbers below 0 count toward `retain` too, so a large negative delay can make a marker missed before any sample has come.
 - A marker whose window reaches past the last sample number is taken. It waits until `end`, and is then incomplete.
 - Markers come due together when the same row, skip or `end` is the first to pass their windows. They're answered in the order of their own samples, not their sounds', and then of their arrival. A marker that isn't due holds up no other.
-- An unknown field is refused, and so is a blank line. So is a setup that names a channel twice in one list, has a blink channel that's unchecked, or looks for blinks only on its lone reference.
+- An unknown field is refused, and so is a blank line. So is a setup that names a channel twice in one list, or has a blink channel that's unchecked.
 - A jump, a blink or a drift on a lone reference is reported on the other channels, and not on the reference.
 - Any channel may be excluded, even an essential one, and any may be essential, even an unchecked one.
 - An `exclude` or a `restore` that changes nothing counts toward the 10,000, and one that's refused doesn't. Once they're used up, a channel that's excluded stays so for the rest of the session.

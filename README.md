@@ -46,7 +46,7 @@ Keep reading while you send, since the server waits for a recorder that doesn't 
 | `blink` (150) | A channel shows a blink if its highest and lowest values in the trial differ by more than this |
 | `drift` (300) | Any checked channel, blink channel or not, drifts if its highest and lowest values in the trial differ by more than this, once the reference is subtracted |
 | `unchecked` (`[]`) | Channels that no check looks at, such as an electrode that's known to be bad, or the amplifier's own reference, which reads zero. They're still cut and averaged. Leave a bad one out of `reference` too, or its faults reach every channel. For one that fails during a session, use `exclude` |
-| `blink_channels` (all that are checked) | Where to look for blinks, once the reference is subtracted. A lone reference is all zeros by then, so it can't be the only one named |
+| `blink_channels` (all that are checked) | Where to look for blinks, once the reference is subtracted. A lone reference is all zeros by then, so while `blink` is on, a setup is refused unless it has some other blink channel, named or by default. `null` here means the default |
 | `essential` (`[]`) | The channels that the study can't do without. A trial that leaves one out is rejected |
 
 The fields with a default in brackets may be left out. Setting `flat`, `jump`, `blink` or `drift` to `null` turns off that check alone. So to let through a swing of over 300, change `drift` as well as `blink`. With `flat_samples` at the trial size, a channel is flat only if its whole window is.

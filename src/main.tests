@@ -536,8 +536,12 @@ test "whenever a shutdown comes, a recorder gets whole answers and then a summar
 
 test "a setup can't look for blinks only on its lone reference, which is all zeros" with scenarios {
   with_server(() => {
-    expect send(setup.replace(`"retain"`, `"blink_channels":["M1"],"retain"`))
-      == [error("blinks can't show on M1 alone, since it's the only reference")]
+    expect send(setup.replace(`"retain"`, `"blink_channels":["M1"],"retain"`)) == [
+      error(
+        "there must be a blink channel that isn't a lone reference. "
+          + "Setting blink to null turns the check off"
+      ),
+    ]
   })
 }
 

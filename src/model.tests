@@ -221,10 +221,15 @@ fn Model.is_too_much(self, left_out: [Size]) -> Bool {
   gone = left_out.count(channel => reference.has(channel))
   if gone > 0 and gone >= reference.size - gone { return true }
 
+  @is_blind_without(left_out) and left_out.any(channel => @is_blink_channel(channel))
+}
+
+fn Model.is_blind_without(self, left_out: [Size]) -> Bool {
   var watchers = @channels_where(_ => true).filter(channel => @is_blink_channel(channel))
   watchers.retain(channel => not left_out.has(channel))
+  reference = @channels_where(role => role.is_reference)
   if reference is [lone] { watchers.retain(channel => channel != lone) }
-  @blink is not none and watchers.is_empty() and left_out.any(channel => @is_blink_channel(channel))
+  @blink is not none and watchers.is_empty()
 }
 
 fn Model.counts_field(self, condition: Size) -> Text {
@@ -445,12 +450,11 @@ fn Shape.noise(self, edit rng: random.Rng, rows: Size) -> List<List<Int>> {
 // A whole session: each line that the recorder sends, with the replies that it should get.
 fn script(shape: Shape, steps: [Step], seed: u64, delays: [Lag?; 3] = [none; 3]) -> List<Exchange> {
   var rng = random.new(seed), model = Model(shape, delays)
-  watched = model.channels_where(role => role.checks is :all)
-  if shape.names_blink_channels
-      and shape.blink is not :off
-      and watched == model.channels_where(role => role.is_reference)
-      and watched is [only] {
-    model.refuse("blinks can't show on {channel_names[only]} alone, since it's the only reference")
+  if model.is_blind_without([]) {
+    model.refuse(
+      "there must be a blink channel that isn't a lone reference. "
+        + "Setting blink to null turns the check off"
+    )
     return [Exchange { line: model.setup(), replies: model.replies }]
   }
 
@@ -478,6 +482,14 @@ fn compare(exchanges: [Exchange]) {
     reply = write_bytes("hasty", as_lines(exchanges.map(exchange => exchange.line)), 1s)
     expect reply.bytes().utf8_lossy() == as_lines(exchanges.flat_map(exchange => exchange.replies))
   })
+}
+
+// A setup that's refused is tried again with blink off, so that every shape gets a session.
+fn compare_on(shape: Shape, steps: [Step], seed: u64, delays: [Lag?; 3] = [none; 3]) {
+  compare(script(shape, steps, seed, delays))
+  if Model(shape, delays).is_blind_without([]) {
+    compare(script(Shape { ..shape, blink: :off }, steps, seed, delays))
+  }
 }
 
 fn as_lines(lines: [Text]) -> Text { lines.map(line => "{line}\n").join("") }
@@ -523,15 +535,15 @@ fn with_failures(steps: [Step], seed: u64) -> List<Step> {
 
 test "the server agrees with the model" (shape: Shape, steps: List<Step>, seed: u64)
     with scenarios {
-  compare(script(shape, steps, seed))
+  compare_on(shape, steps, seed)
 }
 
 test "they agree on a busy session of any shape" (shape: Shape, seed: u64) with scenarios {
-  compare(script(shape, busy_steps(12, seed), seed))
+  compare_on(shape, busy_steps(12, seed), seed)
 }
 
 test "they agree on a busy session whose electrodes fail" (shape: Shape, seed: u64) with scenarios {
-  compare(script(shape, with_failures(busy_steps(12, seed), seed), seed))
+  compare_on(shape, with_failures(busy_steps(12, seed), seed), seed)
 }
 
 // Generated shapes lean toward small ones, so these are drawn evenly.
@@ -562,22 +574,22 @@ fn four_channels(seed: u64) -> Shape {
 }
 
 test "they agree on four channels, with each check set, usual or off" (seed: u64) with scenarios {
-  compare(script(four_channels(seed), busy_steps(12, seed), seed))
+  compare_on(four_channels(seed), busy_steps(12, seed), seed)
 }
 
 test "they agree on four channels whose electrodes fail" (seed: u64) with scenarios {
-  compare(script(four_channels(seed), with_failures(busy_steps(12, seed), seed), seed))
+  compare_on(four_channels(seed), with_failures(busy_steps(12, seed), seed), seed)
 }
 
 test "they agree under any delays" (shape: Shape, steps: List<Step>, delays: [Lag?; 3], seed: u64)
     with scenarios {
-  compare(script(shape, steps + busy_steps(6, seed), seed, delays))
+  compare_on(shape, steps + busy_steps(6, seed), seed, delays)
 }
 
 test "they agree on short delays and failing electrodes" (seed: u64) with scenarios {
   var rng = random.new(seed +% 1)
   delays: [Lag?; 3] = [rng.below(7) - 3, none, rng.below(7) - 3]
-  compare(script(four_channels(seed), with_failures(busy_steps(12, seed), seed), seed, delays))
+  compare_on(four_channels(seed), with_failures(busy_steps(12, seed), seed), seed, delays)
 }
 
 test "they agree on a long session that has every kind of reply" with scenarios {

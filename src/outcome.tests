@@ -94,5 +94,6 @@ test "a trial can't lose its last blink channel, and a lone reference doesn't co
   expect judged(lone, ["Fp1", "Cz"]) == :excluded([0, 1])
   expect judged(Setup { ..lone, unchecked: ["Cz"] }, ["Fp1"]) == :excluded([0])
   expect judged(Setup { ..lone, blink: none }, ["Fp1", "Cz"]) is :accepted(_)
-  expect judged(Setup { ..lone, blink_channels: some([]) }, ["Fp1", "Cz"]) is :accepted(_)
+  expect judged(Setup { ..lone, blink: none, blink_channels: some([]) }, ["Fp1", "Cz"])
+    is :accepted(_)
 }

@@ -91,11 +91,17 @@ pub spec fn Setup.is_within_quotas(self) -> Bool {
 pub spec fn Setup.has_valid_checks(self) -> Bool {
   is_choice_of(@unchecked, @channels)
     and (if @flat_samples is some(sent) { sent is some(count) and 2 <= count <= @before + @after })
+    and (@blink is none or @channels.any(name => @is_blink_channel(name) and @reference != [name]))
     and if @blink_channels is some(names) {
-      is_choice_of(names, @channels)
-        and (@blink is none or names.size != 1 or names != @reference)
-        and every name in names { not @unchecked.has(name) }
+      is_choice_of(names, @channels) and every name in names { not @unchecked.has(name) }
     }
+}
+
+pub spec fn Setup.is_blink_channel(self, name: Name) -> Bool {
+  match @blink_channels {
+    some(names) => names.has(name)
+    none => not @unchecked.has(name)
+  }
 }
 
 pub spec fn Setup.is_valid(self) -> Bool {
@@ -118,10 +124,7 @@ pub spec fn Setup.asks_for(self, criteria: Criteria) -> Bool {
     and every at, name in @channels {
       criteria.checked.has(at) != @unchecked.has(name)
         and criteria.in_reference.get(at) == some(@reference.has(name))
-        and criteria.blink_channels.has(at) == match @blink_channels {
-          some(names) => names.has(name)
-          none => not @unchecked.has(name)
-        }
+        and criteria.blink_channels.has(at) == @is_blink_channel(name)
     }
 }
 
@@ -205,8 +208,11 @@ fn Setup.criteria(self) -> Criteria fails BadSetup {
   }
 
   if blink_channels.any(at => unchecked.has(at)) { refuse("a blink channel can't be unchecked") }
-  if @blink is not none and @blink_channels == some(@reference) and @reference is [name] {
-    refuse("blinks can't show on {name} alone, since it's the only reference")
+  if @blink is not none and blink_channels.all(at => @reference == [@channels[at]]) {
+    refuse(
+      "there must be a blink channel that isn't a lone reference. "
+        + "Setting blink to null turns the check off"
+    )
   }
 
   Criteria {

@@ -85,7 +85,9 @@ test usual_stretch {
 
 test "a blink channel may be in the reference, if a blink could still show or none is looked for" {
   lone = Setup { ..setup(3, 1, 2), reference: ["n1"], blink_channels: ["n1"] }
-  expect problem(lone) == "blinks can't show on n1 alone, since it's the only reference"
+  expect problem(lone)
+    == "there must be a blink channel that isn't a lone reference. "
+      + "Setting blink to null turns the check off"
   expect problem(Setup { ..lone, blink: none }) == ""
   expect problem(Setup { ..lone, reference: ["n1", "n2"] }) == ""
   expect problem(Setup { ..lone, blink_channels: ["n1", "n2"] }) == ""
