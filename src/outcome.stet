@@ -42,8 +42,10 @@ pub fn judge(
   claim if result is :accepted(waves) {
     (every channel in plan.essential { keeps(waves, channel) })
       and (if plan.reference.size <= 2 { plan.reference.all(channel => keeps(waves, channel)) })
-      and if plan.criteria.blink is not none and not plan.criteria.blink_channels.is_empty() {
-        plan.criteria.blink_channels.any(channel => keeps(waves, channel))
+      and if plan.criteria.blink is not none {
+        any channel in plan.criteria.blink_channels {
+          keeps(waves, channel) and plan.reference != [channel]
+        }
       }
   }
 
@@ -140,7 +142,6 @@ spec fn enough_remains(plan: Plan, left_out: [Bool]) -> Bool {
     and (plan.reference.is_empty()
       or 2 * plan.reference.count(channel => left_out[channel]) < plan.reference.size)
     and (plan.criteria.blink is none
-      or watched.all(channel => not left_out[channel])
       or watched.any(channel => not left_out[channel] and plan.reference != [channel]))
 }
 
@@ -152,8 +153,7 @@ fn too_little_remains(plan: Plan, left_out: [Bool]) -> Bool {
 
   // A lone reference is all zeros, so it can't stand in for another blink channel.
   watched = plan.criteria.blink_channels
-  hides_blinks = watched.any(channel => left_out[channel])
-    and watched.all(channel => left_out[channel] or plan.reference == [channel])
+  hides_blinks = watched.all(channel => left_out[channel] or plan.reference == [channel])
 
   plan.essential.any(channel => left_out[channel])
     or left_out.all(is_out => is_out)
