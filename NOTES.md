@@ -1,7 +1,7 @@
 # Notes
 
 ## Open questions about the spec
-- Do markers "come due together" whenever one `samples` message ends their windows, even at different rows? We take it that they don't: each is answered at the row that ends its window, so the replies don't depend on how samples are split into messages. With a delay of 3 for words, a waiting tone at 3 is therefore answered before a waiting word at 2.
+None.
 
 ## Rules that must always hold
 1. Every accepted trial keeps every essential channel, and each channel that it keeps has exactly the agreed number of samples. Position `before` is the sample of its sound, which is its marker's sample plus its condition's delay.

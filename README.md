@@ -70,6 +70,10 @@ The fields with a default in brackets may be left out. Setting `flat`, `jump`, `
 | `enough` | Once, when every condition has the trials that it wants |
 | `error` | A message was refused, and changed nothing. `message` says why. The session goes on, unless this was its first line, or the server is full, is shutting down or has waited too long |
 
+### What the checks let through
+- **Mains hum.** Nothing filters it out, and `jump` is per sample, so lower `jump` at higher sampling rates. With blinks looked for on Fp1 alone, 280 microvolts of 60 Hz hum on Cz, from peak to peak, is a `jump` at 1,000 samples a second, but is accepted at 2,048. There it takes a `jump` of about 24 to be as strict.
+- **A blink that the reference sees too.** A blink cancels on any channel where the reference sees it as strongly, so keep the reference away from the eyes. With Fp1 and Fp2 as both the reference and the blink channels, a slow swing of 200 on both is accepted, and joins Cz's average upside down.
+
 ### When a sound lags its marker
 Here a word is heard 3 samples after its marker, and a tone at once:
 
@@ -84,7 +88,7 @@ Here a word is heard 3 samples after its marker, and a tone at once:
     < {"type":"average","condition":"word","trials":1,"values":[[1.000,-1.000,5.000,2.000]]}
     < {"type":"enough"}
 
-The word's window is samples 3 to 6, but its answer still has the `sample` that the recorder sent. The tone is answered first because its window ends first, at sample 4. Markers that come due at the same row, or at `end`, are answered in the order of their `sample`, and then of their arrival.
+The word's window is samples 3 to 6, but its answer still has the `sample` that the recorder sent. The tone is answered first because its window ends first, at sample 4. Markers that come due at the same row, skip or `end` are answered in the order of their `sample`, and then of their arrival.
 
 For a trigger that marks a sound after it has begun, give a negative delay, and add as many samples to `retain`. The setup doesn't check that, and a marker whose window is no longer retained is missed. The `from` of an `exclude` or a `restore` is a sample of the recording, and no delay moves it.
 
@@ -109,7 +113,7 @@ Here Pz dies at sample 4, and is mended by sample 12:
     < {"type":"average","condition":"tone","trials":2,"counts":[2,1],"values":[[-1.000,1.000,4.000,2.000],[-2.000,2.000,2.000,0.000]]}
     < {"type":"enough"}
 
-Each message says that the channel is excluded, or isn't, at every sample from `from` on, whatever earlier messages said about those samples. `from` may be past or future, and at first nothing is excluded. Rows still need a valid reading for every channel.
+Each message says that the channel is excluded, or isn't, at every sample from `from` on, whatever earlier messages said about those samples. `from` may be past or future, and at first nothing is excluded. Rows still need a valid reading for every channel, so **send 0 for an excluded electrode that has no valid reading**.
 
 A trial *leaves out* each channel that's excluded at any sample of its window, going by the messages taken before it's answered. Answers already given stand, and so does their part in the averages. No check looks at a left-out channel, and the reference is the mean of the reference channels that remain.
 
@@ -158,7 +162,7 @@ The proofs run from each request, once it's parsed, to each reply, before it's w
 
 **Answers and counts**
 - Each marker that's taken is just one of accepted, rejected, missed or waiting, and is counted under its own condition.
-- A waiting marker is answered at the first row that ends or passes its window, or else at `end`, and before the next request is read. Markers that come due at the same row, or at `end`, go in the order of their `sample`, and then of their arrival. So with delays, the answers to one block may not be in the order of their `sample`.
+- A waiting marker is answered at the first row that ends or passes its window, or else at `end`, and before the next request is read. Markers that come due at the same row, skip or `end` go in the order of their `sample`, and then of their arrival. So with delays, the answers to one block may not be in the order of their `sample`.
 - Every answer has the `sample` and the condition that the recorder sent.
 - No marker is answered twice, or without being taken. After `end` none waits, each has had its answer, and the last reply is a summary whose counts are those of the answers that were sent.
 - Each `status` is answered with the counts so far.

@@ -1,5 +1,6 @@
 // These tests run the real main on a simulated network and clock.
 import json
+import math { tau }
 import net
 import tasks
 import server/listener
@@ -1179,4 +1180,30 @@ test "one blink channel is enough, if it isn't the lone reference" with scenario
     roomy_setup(["Cz", "M1"], [`"unchecked":["Cz"]`, `"reference":["Cz","M1"]`]),
   )
   with_server(() => { expect send(sighted) == [ready] })
+}
+
+// 280 uV of 60 Hz, from peak to peak.
+fn hum(rate: F64) -> List<F64> {
+  List.filled_by(175, at => 140.0 * (tau * 60.0 * F64(at) / rate).sin())
+}
+
+test "hum that's a jump at 1,000 Hz passes at 2,048, unless jump is lowered" with scenarios {
+  with_server(() => {
+    usual = setup_of(["Cz", "Fp1"], 25, 150, [eyes_at_fp1])
+    expect answer_to(usual, [hum(1000.0), live(175)]) == "jump on Cz"
+    expect answer_to(usual, [hum(2048.0), live(175)]).starts_with("accepted")
+
+    lowered = setup_of(["Cz", "Fp1"], 25, 150, [eyes_at_fp1, `"jump":24`])
+    expect answer_to(lowered, [hum(2048.0), live(175)]) == "jump on Cz"
+  })
+}
+
+test "a blink that cancels on its own channels, and is no drift, passes upside down"
+    with scenarios {
+  with_server(() => {
+    fields: List<Text> = [`"reference":["Fp1","Fp2"]`, `"blink_channels":["Fp1","Fp2"]`]
+    eye: List<F64> = [0.0, 40.0, 80.0, 120.0, 160.0, 200.0]
+    expect brief_answer(setup_of(["Cz", "Fp1", "Fp2"], 1, 5, fields), [live(6), eye, eye])
+      == "accepted [[0,-37,-80,-117,-160,-197],[0,0,0,0,0,0],[0,0,0,0,0,0]]"
+  })
 }
