@@ -42,7 +42,7 @@ None.
 - Sample numbers, counts and delays are written as plain digits, so `2.0` and `1e3` are refused.
 - A line counts only once its line feed has come, even if it's the last one, such as `end`.
 - A connection may be silent for a minute before its setup or in the middle of a line, and for an hour between messages. One that takes none of its replies for a minute is dropped.
-- On a full server, a connection that has sent no setup for 5 seconds gives way to a newcomer. A session never does, however slowly it sends.
+- On a full server, a connection that has sent no setup for 5 seconds gives way to a newcomer. Each 16 KB of its first line starts that time again, and a first line that's over 1 MiB has a minute instead. A session never gives way, however slowly it sends.
 - Only `end` gets a summary and answers for the waiting markers. A closed connection, a timeout and a shutdown get neither.
 - Nothing is saved or shared, so a session ends with its connection, and a client sees only what it sent itself.
 - There's no sign-in or encryption, so anyone who can reach the address may connect. One machine can take every place with tiny sessions, and keep each by a line an hour.

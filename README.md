@@ -139,13 +139,14 @@ Each channel is averaged over the condition's accepted trials that kept it, and 
 | Markers in a session, and those waiting for samples | 1,000,000 and 10,000 |
 | Excludes and restores in a session, together | 10,000 |
 
-The largest session needs about 270 MB, and the server admits only as many as could all be that large (one with 400 MB, three with 2 GB and 37 with 24 GiB), whichever addresses they call from. But it always admits one, so give it at least 400 MB, or a large session may be cut off without an error. It runs on one core, where a minute of 256 channels at 2,048 Hz, with a trial each second, took 3 s.
+The largest session needs about 270 MB, and the server admits only as many as could all be that large (one with 400 MB, three with 2 GB and 37 with 24 GiB), whichever addresses they call from. Any more are told `the server is full`, and no session is closed to make room. But it always admits one, so give it at least 400 MB, or a large session may be cut off without an error. It runs on one core, where a minute of 256 channels at 2,048 Hz, with a trial each second, took 3 s.
 
 ## What's proved, and what's tested
 The proofs run from each request, once it's parsed, to each reply, before it's written as JSON. They hold for any requests in any order, for as long as the connection lasts. A *quota* is one of the counts under "Limits".
 
 **What comes in**
 - A first message that's a valid setup within the quotas starts a session, and nothing else does. The session has every setting that was asked for, and the right default for `flat_samples`, `blink_channels` and a condition's delay. Its first reply is `ready`, with the right trial size, and a second setup gets an error.
+- Every session with `blink` on has a blink channel that isn't its lone reference, and each of its accepted trials keeps one.
 - No block or marker is passed over. A block is taken whole, with its rows numbered from `first`, unless a row goes back, passes the last number or has the wrong width. A marker is taken unless its condition is unknown, it was taken before, or it would pass a quota. One that isn't taken gets an error, and changes nothing.
 - No exclude or restore is passed over. Each is taken and confirmed, unless its channel is unknown or it would pass the quota, and then it gets an error and changes nothing. It sets just its own channel, at just the samples from `from` on. Nothing is excluded at first, and no other message changes what is.
 - Rounding changes a reading, or a check's limit, by at most 0.501 nanovolts.
@@ -157,7 +158,8 @@ The proofs run from each request, once it's parsed, to each reply, before it's w
 - Whatever valid readings a left-out channel has, they change nothing in that trial's answer, or in what it adds to an average. But a NaN, a `null` or a reading over 10 V gets its whole block refused, even on an excluded channel.
 - A marker is missed just when its window begins before the retained samples as it arrives. Any other marker is `incomplete` only if a sample of its window was never taken, so overlapping trials each get their full window, however the samples are split into blocks.
 - A trial with a full window is rejected as `excluded` just when too little remains, with just the channels that it leaves out. If enough remains, it's accepted just when the channels that it keeps pass every check. Otherwise its reason is the first of `flat`, `jump`, `blink` and `drift` that applies, with just the channels that show it.
-- A flat stretch on a channel that's checked and kept is found wherever it is in the window, and no accepted value of a checked channel is further than `drift` from its baseline, unless that check is off.
+- Unless `flat` is off, a flat stretch in the readings of a channel that's checked and kept is found wherever it is in the window, and in an accepted trial, no checked channel outside the reference has one in its values.
+- No accepted value of a checked channel is further than `drift` from its baseline, unless that check is off.
 - Only an accepted trial changes an average, and only its own condition's. In the average that follows each trial, each channel is the mean of just those trials that kept it, to the nearest nanovolt, or has no values if none did. No other average is sent.
 
 **Answers and counts**
@@ -174,9 +176,10 @@ The proofs run from each request, once it's parsed, to each reply, before it's w
 - That a session with no delays, or only zeros, gets the same replies as before there were delays. Its speed was compared by hand.
 - That no stray `ready`, `excluded`, `restored`, `status`, `summary` or `error` is sent.
 - That a rejection lists its channels once each and in order, and which way a baseline's half rounds.
+- That a recorder that got `ready` never loses its session to another caller. It's proved that a session reads only from a connection that's marked as one that the listener may never evict. That the listener heeds the mark, and how many places it has, are only tested, from loopback addresses.
 - That the quotas are the numbers above, and the timeouts, shutdown and memory.
 
-src/model.tests compares the whole server with a plain model, on generated setups and sessions that include mistakes. It checks every reply, and which message it follows. src/main.tests has examples and misbehaving clients, and test/ runs the built server at its largest sizes and when it's full. It hasn't been tried with a real amplifier.
+src/model.tests compares the whole server with a plain model, on generated setups and sessions that include mistakes. It checks every reply, and which message it follows. src/main.tests has examples and misbehaving clients, and test/ runs the built server at its largest sizes and when it's full. slow/trickle.py, which takes 80 s and is run by hand, has a slow recorder on a full server. It hasn't been tried with a real amplifier.
 
 ## The code
 | In src/ | |
