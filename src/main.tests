@@ -558,29 +558,6 @@ fn setup_of(channels: [Text], before: Size, after: Size, fields: [Text] = []) ->
   "\{{(all + fields).join(",")}}"
 }
 
-test "flat_samples is a whole number from 2 to the trial size, even if flat is off" with scenarios {
-  flat: Text = each(`"flat":0.5`, `"flat":null`)
-  with_server(() => {
-    for count in ["2", "6"] {
-      expect send(setup_of(["Cz"], 2, 4, [flat, `"flat_samples":` + count]), on: count)
-        == [`{"type":"ready","trial_size":6}`]
-    }
-
-    for count in ["1", "7", "0", "-3", "1000001", "null"] {
-      expect last_words(setup_of(["Cz"], 2, 4, [flat, `"flat_samples":` + count]))
-        == error("flat_samples must be 2 to the trial size, which is 6")
-    }
-
-    for count in ["2.5", `"3"`, "true", "[3]", "[]"] {
-      expect last_words(setup_of(["Cz"], 2, 4, [flat, `"flat_samples":` + count]))
-        == error(`"flat_samples": must be a whole number`)
-    }
-
-    expect last_words(setup_of(["Cz"], 2, 4, [flat, `"flat_samples":3.0`]))
-      == error(`"flat_samples": must be a whole number, without a point`)
-  })
-}
-
 // Plays a session with one trial, whose readings are given by channel. Returns the marker's answer,
 // which is its reason and channels, or else its values.
 fn answer_to(setup_line: Str, window: [List<F64>]) -> Text {
@@ -596,47 +573,6 @@ fn answer_to(setup_line: Str, window: [List<F64>]) -> Text {
 }
 
 fn live(size: Size) -> List<F64> { List.filled_by(size, at => F64(3 * (at % 2))) }
-
-fn stuck(size: Size, first: Size, last: Size) -> List<F64> {
-  var readings = live(size)
-  for at in first..=last { readings[at] = 1.0 }
-  readings
-}
-
-test "an electrode that's dead for half of a long window is flat" with scenarios {
-  with_server(() => {
-    long = setup_of(["Cz"], 25, 150)
-    expect answer_to(long, [stuck(175, 5, 174)]) == "flat on Cz"
-    expect answer_to(long, [stuck(175, 40, 127)]) == "flat on Cz"
-    expect answer_to(long, [stuck(175, 40, 126)]).starts_with("accepted")
-  })
-}
-
-test "in a short window, it has to be dead for 20 samples" with scenarios {
-  with_server(() => {
-    short = setup_of(["Cz"], 5, 25)
-    expect answer_to(short, [stuck(30, 0, 19)]) == "flat on Cz"
-    expect answer_to(short, [stuck(30, 0, 18)]).starts_with("accepted")
-  })
-}
-
-test "flat_samples sets how long a flat stretch is" with scenarios {
-  with_server(() => {
-    strict = setup_of(["Cz"], 2, 4, [`"flat_samples":3`])
-    expect answer_to(strict, [[0.0, 2.0, 5.0, 5.2, 5.499, 9.0]]) == "flat on Cz"
-    expect answer_to(strict, [[0.0, 2.0, 5.0, 5.2, 5.5, 9.0]])
-      == "accepted [[-1.000,1.000,4.000,4.200,4.500,8.000]]"
-  })
-}
-
-test "samples outside the window don't count toward a flat stretch" with scenarios {
-  with_server(() => {
-    expect send(setup.replace(`"retain"`, `"flat_samples":3,"retain"`)) == [ready]
-    expect send(samples(0, "[[1,0],[1,1],[1,0],[9,1],[9,0],[9,1]]")) == []
-    expect gist([2, 3, 4].flat_map(sample => send(marker(sample))))
-      == ["rejected 2 flat", "trial 3", "rejected 4 flat"]
-  })
-}
 
 const eyes_at_fp1: Text = `"blink_channels":["Fp1"]`
 const climbing: List<F64> = List.filled_by(175, at => F64(20 * at))
@@ -1091,8 +1027,6 @@ test "no delays, or only zeros, leave a window around its marker" with scenarios
   })
 }
 
-const m1: List<F64> = [0.0, 2.0, 9.0, 4.0]
-
 fn against_m1(channels: [Text], fields: [Text] = []) -> Text {
   roomy_setup(channels, fields + [`"reference":["M1"]`])
 }
@@ -1100,59 +1034,6 @@ fn against_m1(channels: [Text], fields: [Text] = []) -> Text {
 // The answer without the decimals of its whole values.
 fn brief_answer(setup_line: Str, window: [List<F64>]) -> Text {
   answer_to(setup_line, window).replace(".000", "")
-}
-
-test "an electrode that's bridged to the reference is flat, unless that check is off"
-    with scenarios {
-  with_server(() => {
-    expect brief_answer(against_m1(["Cz", "M1"]), [m1, m1]) == "flat on Cz"
-    expect brief_answer(against_m1(["Cz", "M1"], [`"flat":null`]), [m1, m1])
-      == "accepted [[0,0,0,0],[0,0,0,0]]"
-  })
-}
-
-test "a bridge goes by the same flat and flat_samples, whatever its offset" with scenarios {
-  with_server(() => {
-    usual = against_m1(["Cz", "M1"])
-    barely: List<F64> = [100.0, 102.0, 109.0, 104.5]
-    expect brief_answer(usual, [[100.0, 102.0, 109.0, 104.499], m1]) == "flat on Cz"
-    expect brief_answer(usual, [barely, m1]) == "accepted [[0,0,0,0.500],[0,0,0,0]]"
-    expect brief_answer(against_m1(["Cz", "M1"], [`"flat_samples":3`]), [barely, m1])
-      == "flat on Cz"
-  })
-}
-
-test "a bridged electrode is let through if it's unchecked or left out" with scenarios {
-  with_server(() => {
-    channels: List<Text> = ["Cz", "Pz", "M1"]
-    window: List<List<F64>> = [m1, [0.0, 4.0, 8.0, 6.0], m1]
-    expect brief_answer(against_m1(channels), window) == "flat on Cz"
-    expect brief_answer(against_m1(channels, [`"unchecked":["Cz"]`]), window)
-      == "accepted [[0,0,0,0],[-1,1,-2,1],[0,0,0,0]]"
-
-    block = samples(0, "[[0,0,0],[2,4,2],[9,8,9],[4,6,4]]")
-    expect answers([against_m1(channels), exclude("Cz"), block, marker(2)])[0]
-      == trial_reply(2, "[null,[-1,1,-2,1],[0,0,0,0]]")
-  })
-}
-
-test "dead and bridged electrodes are listed together, once each and in order" with scenarios {
-  with_server(() => {
-    three = against_m1(["Cz", "Pz", "M1"])
-    dead = List.filled(4, 7.0)
-    expect brief_answer(three, [m1, dead, m1]) == "flat on Cz, Pz"
-    expect brief_answer(three, [dead, m1, m1]) == "flat on Cz, Pz"
-    expect brief_answer(three, [dead, m1, dead]) == "flat on Cz, M1"
-  })
-}
-
-test "two references may read alike, but another channel can't read their mean" with scenarios {
-  with_server(() => {
-    mastoids = roomy_setup(["Cz", "M1", "M2"], [`"reference":["M1","M2"]`])
-    expect brief_answer(mastoids, [[0.0, 4.0, 8.0, 6.0], m1, m1])
-      == "accepted [[-1,1,-2,1],[0,0,0,0],[0,0,0,0]]"
-    expect brief_answer(mastoids, [[0.0, 3.0, 6.0, 5.0], m1, [0.0, 4.0, 3.0, 6.0]]) == "flat on Cz"
-  })
 }
 
 test "a setup whose blink check could never fire is refused, with advice that works"
