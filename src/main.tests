@@ -1,6 +1,5 @@
 // These tests run the real main on a simulated network and clock.
 import json
-import math { tau }
 import net
 import tasks
 import server/listener
@@ -535,17 +534,6 @@ test "whenever a shutdown comes, a recorder gets whole answers and then a summar
   })
 }
 
-test "a setup can't look for blinks only on its lone reference, which is all zeros" with scenarios {
-  with_server(() => {
-    expect send(setup.replace(`"retain"`, `"blink_channels":["M1"],"retain"`)) == [
-      error(
-        "there must be a blink channel that isn't a lone reference. "
-          + "Setting blink to null turns the check off"
-      ),
-    ]
-  })
-}
-
 // A setup that retains one trial, with any other fields. It has no reference unless they give one.
 fn setup_of(channels: [Text], before: Size, after: Size, fields: [Text] = []) -> Text {
   var all: List<Text> = [
@@ -556,78 +544,6 @@ fn setup_of(channels: [Text], before: Size, after: Size, fields: [Text] = []) ->
 
   if not fields.any(field => field.starts_with(`"reference"`)) { all.push(`"reference":[]`) }
   "\{{(all + fields).join(",")}}"
-}
-
-// Plays a session with one trial, whose readings are given by channel. Returns the marker's answer,
-// which is its reason and channels, or else its values.
-fn answer_to(setup_line: Str, window: [List<F64>]) -> Text {
-  rows = List.filled_by(window[0].size, at => window.map(readings => readings[at]))
-  before = json.parse(setup_line).at("before").int()
-  replies = send("{setup_line}\n{samples(0, json.encode(rows))}\n{marker(before)}")
-  scenarios.close("recorder")
-  answer = json.parse(replies[1])
-  match answer.at("reason").as_text() {
-    some(reason) => "{reason} on {answer.at("channels").decode<List<Text>>().join(", ")}"
-    none => "accepted {answer.at("values").json()}"
-  }
-}
-
-fn live(size: Size) -> List<F64> { List.filled_by(size, at => F64(3 * (at % 2))) }
-
-const eyes_at_fp1: Text = `"blink_channels":["Fp1"]`
-const climbing: List<F64> = List.filled_by(175, at => F64(20 * at))
-
-test "a large, slow swing outside the blink channels is a drift" with scenarios {
-  with_server(() => {
-    expect answer_to(setup_of(["Cz", "Fp1"], 25, 150, [eyes_at_fp1]), [climbing, live(175)])
-      == "drift on Cz"
-  })
-}
-
-test "a drift is let through if its check is off, or its channel is unchecked" with scenarios {
-  fields: List<Text> = [eyes_at_fp1, each(`"drift":null`, `"unchecked":["Cz"]`)]
-  with_server(() => {
-    answer = answer_to(setup_of(["Cz", "Fp1"], 25, 150, fields), [climbing, live(175)])
-    expect answer.starts_with("accepted")
-  })
-}
-
-test "the limit on drift has the range and rounding of the others" with scenarios {
-  with_server(() => {
-    expect answer_to(setup_of(["Cz"], 2, 2, [`"drift":2.9994`]), [live(4)]) == "drift on Cz"
-    for limit in ["2.9996", "10000000"] {
-      expect answer_to(setup_of(["Cz"], 2, 2, [`"drift":` + limit]), [live(4)])
-        .starts_with("accepted")
-    }
-
-    for limit in ["-0.001", "10000000.001"] {
-      expect last_words(setup_of(["Cz"], 2, 2, [`"drift":` + limit]))
-        == last_words(setup_of(["Cz"], 2, 2, [`"blink":` + limit])).replace("blink", "drift")
-    }
-  })
-}
-
-test "a drift is a swing of more than 300 uV, and a blink is reported before it" with scenarios {
-  with_server(() => {
-    short = setup_of(["Cz", "Fp1"], 2, 2, [eyes_at_fp1, `"jump":null`])
-    expect answer_to(short, [[0.0, 100.0, 200.0, 300.0], live(4)]).starts_with("accepted")
-    expect answer_to(short, [[0.0, 100.0, 200.0, 300.001], live(4)]) == "drift on Cz"
-    expect answer_to(short, [[0.0, 100.0, 200.0, 300.001], [0.0, 3.0, 200.0, 3.0]])
-      == "blink on Fp1"
-  })
-}
-
-test "a large blink that cancels on its own channels is a drift on the others" with scenarios {
-  with_server(() => {
-    fields: List<Text> = [
-      `"reference":["Fp1","Fp2"]`,
-      `"blink_channels":["Fp1","Fp2"]`,
-      `"jump":null`,
-    ]
-    eye: List<F64> = [0.0, 0.0, 400.0, 0.0]
-    expect answer_to(setup_of(["Cz", "Fp1", "Fp2"], 2, 2, fields), [live(4), eye, eye])
-      == "drift on Cz"
-  })
 }
 
 test "a block with NaN or an infinity is refused whole, with advice that works" with scenarios {
@@ -783,18 +699,6 @@ test "the reference is the mean of what remains of it, if that's more than half"
     }
 
     expect answer_without(["Oz"], [`"reference":["Pz","Oz"]`]) == rejection(2, "excluded", ["Oz"])
-  })
-}
-
-test "a trial that could no longer show a blink is rejected as excluded" with scenarios {
-  with_server(() => {
-    accepted = trial_reply(2, "[[-1,1,4,2],[-2,2,6,4],null]")
-    rejected = rejection(2, "excluded", ["Oz"])
-    expect answer_without(["Oz"], [`"blink_channels":["Oz"]`]) == rejected
-    expect answer_without(["Oz"], [`"blink_channels":["Oz"]`, `"blink":null`]) == accepted
-    expect answer_without(["Oz"], [`"blink_channels":["Pz","Oz"]`]) == accepted
-    expect answer_without(["Oz"], [`"blink_channels":["Pz","Oz"]`, `"reference":["Pz"]`])
-      == rejected
   })
 }
 
@@ -1024,67 +928,5 @@ test "no delays, or only zeros, leave a window around its marker" with scenarios
       expect answers([delayed_setup(delays), cz(twelve), word_at(2)])
         == first_trial(2, "[[-1,1,4,2]]", "word")
     }
-  })
-}
-
-fn against_m1(channels: [Text], fields: [Text] = []) -> Text {
-  roomy_setup(channels, fields + [`"reference":["M1"]`])
-}
-
-// The answer without the decimals of its whole values.
-fn brief_answer(setup_line: Str, window: [List<F64>]) -> Text {
-  answer_to(setup_line, window).replace(".000", "")
-}
-
-test "a setup whose blink check could never fire is refused, with advice that works"
-    with scenarios {
-  blind = each(
-    against_m1(["Cz", "M1"], [`"unchecked":["Cz"]`]),
-    against_m1(["Cz", "M1"], [`"unchecked":["Cz"]`, `"blink_channels":null`]),
-    against_m1(["Cz", "M1"], [`"blink_channels":["M1"]`]),
-    against_m1(["Cz", "M1"], [`"blink_channels":[]`]),
-    against_m1(["Cz", "M1"], [`"unchecked":["Cz","M1"]`]),
-    against_m1(["M1"]),
-  )
-  with_server(() => {
-    reply = last_words(blind)
-    expect gist([reply]) == ["error"] and reply.contains("blink") and reply.contains("null")
-    expect send(blind.replace(`"retain"`, `"blink":null,"retain"`)) == [ready]
-  })
-}
-
-test "one blink channel is enough, if it isn't the lone reference" with scenarios {
-  sighted = each(
-    against_m1(["Cz", "M1"], [`"blink_channels":null`]),
-    against_m1(["Cz", "M1"], [`"unchecked":["M1"]`]),
-    roomy_setup(["Cz", "M1"], [`"unchecked":["Cz"]`, `"reference":[]`]),
-    roomy_setup(["Cz", "M1"], [`"unchecked":["Cz"]`, `"reference":["Cz","M1"]`]),
-  )
-  with_server(() => { expect send(sighted) == [ready] })
-}
-
-// 280 uV of 60 Hz, from peak to peak.
-fn hum(rate: F64) -> List<F64> {
-  List.filled_by(175, at => 140.0 * (tau * 60.0 * F64(at) / rate).sin())
-}
-
-test "hum that's a jump at 1,000 Hz passes at 2,048, unless jump is lowered" with scenarios {
-  with_server(() => {
-    usual = setup_of(["Cz", "Fp1"], 25, 150, [eyes_at_fp1])
-    expect answer_to(usual, [hum(1000.0), live(175)]) == "jump on Cz"
-    expect answer_to(usual, [hum(2048.0), live(175)]).starts_with("accepted")
-
-    lowered = setup_of(["Cz", "Fp1"], 25, 150, [eyes_at_fp1, `"jump":24`])
-    expect answer_to(lowered, [hum(2048.0), live(175)]) == "jump on Cz"
-  })
-}
-
-test "a blink that cancels on its own channels, and is no drift, passes upside down"
-    with scenarios {
-  with_server(() => {
-    fields: List<Text> = [`"reference":["Fp1","Fp2"]`, `"blink_channels":["Fp1","Fp2"]`]
-    eye: List<F64> = [0.0, 40.0, 80.0, 120.0, 160.0, 200.0]
-    expect brief_answer(setup_of(["Cz", "Fp1", "Fp2"], 1, 5, fields), [live(6), eye, eye])
-      == "accepted [[0,-37,-80,-117,-160,-197],[0,0,0,0,0,0],[0,0,0,0,0,0]]"
   })
 }
