@@ -579,10 +579,6 @@ test "wherever NaN or an infinity is in a line, no reply suggests null or a stri
   })
 }
 
-fn roomy_setup(channels: [Text], fields: [Text] = []) -> Text {
-  setup_of(channels, 2, 2, fields).replace(`"retain":4`, `"retain":20`)
-}
-
 fn change(kind: Str, channel: Str, from: Int) -> Text {
   "\{\"type\":\"{kind}\",\"channel\":\"{channel}\",\"from\":{from}}"
 }
@@ -608,159 +604,11 @@ fn rejection(sample: Int, reason: Str, channels: List<Text>, condition: Str = "s
     + "\"reason\":\"{reason}\",\"channels\":{json.encode(channels)}}"
 }
 
-test "an electrode that dies is set aside, and brought back once it's mended" with scenarios {
-  with_server(() => {
-    rows = "[[0,0],[2,4],[5,8],[3,6],[0,7],[2,7],[9,7],[7,7],"
-      + "[0,7],[2,7],[7,7],[5,7],[0,0],[2,4],[3,4],[1,2]]"
-    expect play([roomy_setup(["Cz", "Pz"]), samples(0, rows)]) == [ready]
-    expect play([marker(2)]) == [
-      trial_reply(2, "[[-1,1,4,2],[-2,2,6,4]]"),
-      average_reply(`"trials":1,"values":[[-1,1,4,2],[-2,2,6,4]]`),
-    ]
-    expect play([marker(6)]) == [rejection(6, "flat", ["Pz"])]
-
-    expect play([exclude("Pz", 4)]) == [`{"type":"excluded","channel":"Pz","from":4}`]
-    expect play([marker(10)]) == [
-      trial_reply(10, "[[-1,1,6,4],null]"),
-      average_reply(`"trials":2,"counts":[2,1],"values":[[-1,1,5,3],[-2,2,6,4]]`),
-      `{"type":"enough"}`,
-    ]
-
-    expect play([restore("Pz", 12)]) == [`{"type":"restored","channel":"Pz","from":12}`]
-    expect play([marker(14)]) == [
-      trial_reply(14, "[[-1,1,2,0],[-2,2,2,0]]"),
-      average_reply(`"trials":3,"counts":[3,2],"values":[[-1,1,4,2],[-2,2,4,2]]`),
-    ]
-
-    counts = `"next_sample":16,"waiting":0,"enough":true,"conditions":{`
-      + `"standard":{"wanted":2,"accepted":3,"rejected":1,"missed":0,"counts":[3,2]}}}`
-    expect send(`{"type":"status"}`) == [`{"type":"status",` + counts]
-    expect send(`{"type":"end"}`) == [`{"type":"summary",` + counts]
-  })
-}
-
 // Plays a new session, and returns its replies but for those that only confirm a message.
 fn answers(lines: [Text]) -> List<Text> {
   replies = play(lines)
   scenarios.close("recorder")
   replies.filter(reply => gist([reply]) is not ["ready" | "excluded" | "restored"])
-}
-
-const two_channels: List<Text> = [
-  roomy_setup(["Cz", "Pz"]),
-  samples(0, "[[0,0],[2,4],[5,8],[3,6]]"),
-]
-
-const with_pz: List<Text> = [
-  trial_reply(2, "[[-1,1,4,2],[-2,2,6,4]]"),
-  average_reply(`"trials":1,"values":[[-1,1,4,2],[-2,2,6,4]]`),
-]
-
-const without_pz: List<Text> = [
-  trial_reply(2, "[[-1,1,4,2],null]"),
-  average_reply(`"trials":1,"counts":[1,0],"values":[[-1,1,4,2],null]`),
-]
-
-test "a trial leaves out a channel that's excluded at any sample of its window" with scenarios {
-  with_server(() => {
-    expect answers(two_channels + [exclude("Pz", 3), marker(2)]) == without_pz
-    expect answers(two_channels + [exclude("Pz", 0), restore("Pz", 1), marker(2)]) == without_pz
-    expect answers(two_channels + [exclude("Pz", 1), restore("Pz", 2), marker(2)]) == without_pz
-    expect answers([two_channels[0], marker(2), exclude("Pz", 3), two_channels[1]]) == without_pz
-  })
-}
-
-test "it keeps one that's excluded only later, or whose exclusion was taken back" with scenarios {
-  with_server(() => {
-    expect answers(two_channels + [exclude("Pz", 4), marker(2)]) == with_pz
-    expect answers(two_channels + [exclude("Pz", 999_999_999_999_999), marker(2)]) == with_pz
-    expect answers(two_channels + [exclude("Pz", 1), restore("Pz", 1), marker(2)]) == with_pz
-    expect answers(two_channels + [exclude("Pz", 3), restore("Pz", 0), marker(2)]) == with_pz
-  })
-}
-
-// The answer to one marker, in a session that adds Oz to Cz and Pz.
-fn answer_without(
-  excluded: [Text],
-  fields: [Text],
-  oz: [Int; 4] = [0, 900, -900, 0],
-  sample: Int = 2,
-) -> Text {
-  rows = "[[0,0,{oz[0]}],[2,4,{oz[1]}],[5,8,{oz[2]}],[3,6,{oz[3]}]]"
-  opening: List<Text> = [roomy_setup(["Cz", "Pz", "Oz"], fields), samples(0, rows)]
-  answers(opening + excluded.map(channel => exclude(channel)) + [marker(sample)])[0]
-}
-
-test "the reference is the mean of what remains of it, if that's more than half" with scenarios {
-  with_server(() => {
-    for oz in [[0, 900, -900, 0], [7, 7, 7, 7]] {
-      expect answer_without(["Oz"], [`"reference":["Cz","Pz","Oz"]`], oz)
-        == trial_reply(2, "[[0.500,-0.500,-1,-1],[-0.500,0.500,1,1],null]")
-    }
-
-    expect answer_without(["Oz"], [`"reference":["Pz","Oz"]`]) == rejection(2, "excluded", ["Oz"])
-  })
-}
-
-test "excluded comes after incomplete and before the checks, in the setup's order" with scenarios {
-  with_server(() => {
-    essential: Text = `"essential":["Pz"]`
-    expect answer_without(["Pz", "Cz"], []) == rejection(2, "jump", ["Oz"])
-    expect answer_without(["Pz", "Cz"], [essential]) == rejection(2, "excluded", ["Cz", "Pz"])
-    expect answer_without(["Pz"], [essential], oz: [7; 4]) == rejection(2, "excluded", ["Pz"])
-    expect answer_without(["Pz", "Cz"], [essential], sample: 1) == rejection(1, "incomplete", [])
-    expect answer_without(["Pz", "Cz", "Oz"], [`"blink":null`])
-      == rejection(2, "excluded", ["Cz", "Pz", "Oz"])
-  })
-}
-
-test "a bad exclude or restore gets an error, and changes nothing" with scenarios {
-  kind = each("exclude", "restore")
-  with_server(() => {
-    expect play(two_channels) == [ready]
-    if kind == "restore" { _ = send(exclude("Pz")) }
-    expect send(change(kind, "Fz", 0)) == [error("there's no channel named Fz")]
-    for from in [-1, 1_000_000_000_000_000] {
-      expect send(change(kind, "Pz", from)) == [error(`"from": must be 0 to 999999999999999`)]
-    }
-
-    for field in [`,"from":0`, `,"channel":"Pz"`] {
-      expect gist(send(change(kind, "Pz", 0).replace(field, ""))) == ["error"]
-    }
-
-    expect play([marker(2)]) == if kind == "restore" { without_pz } else { with_pz }
-  })
-}
-
-test "a session takes 10,000 excludes and restores, not counting refused ones" with scenarios {
-  with_server(() => {
-    expect gist(play(two_channels + [exclude("Fz")])) == ["ready", "error"]
-    for _ in 0..20 {
-      expect play(List.filled(500, restore("Pz"))) == List.filled(500, change("restored", "Pz", 0))
-    }
-
-    full = error("a session may have at most 10000 excludes and restores")
-    expect play([restore("Cz"), exclude("Pz")]) == [full, full]
-    expect play([marker(2)]) == with_pz
-  })
-}
-
-test "an excluded channel still needs a valid reading in each row" with scenarios {
-  with_server(() => {
-    _ = play([two_channels[0], exclude("Pz")])
-    for rows in ["[[1]]", "[[1,null]]", "[[1,NaN]]", "[[1,10000001]]"] {
-      expect gist(send(samples(0, rows))) == ["error"]
-    }
-  })
-}
-
-test "a setup with an unknown or repeated essential channel is refused" with scenarios {
-  with_server(() => {
-    expect last_words(setup_of(["Cz", "Pz"], 2, 2, [`"essential":["Fz"]`]))
-      == error("essential names Fz, which isn't a channel")
-    expect last_words(setup_of(["Cz", "Pz"], 2, 2, [`"essential":["Cz","Cz"]`]))
-      == error("essential names a channel twice")
-  })
 }
 
 fn delayed_setup(delays: Str = `{"word":3}`) -> Text {

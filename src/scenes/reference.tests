@@ -1,0 +1,14 @@
+// Subtracting the reference.
+import server/scenarios
+import ./recorder { Setup, exclude, marker, play, rejected, samples_by_channel, trial, with_server }
+
+test "the reference is the mean of what remains of it, if that's more than half" with scenarios {
+  common = Setup { channels: ["Cz", "Pz", "Oz"], reference: ["Cz", "Pz", "Oz"] }
+  oz: List<F64> = each([0, 900, -900, 0], [7, 7, 7, 7])
+  lines = [samples_by_channel([[0, 2, 5, 3], [0, 4, 8, 6], oz]), exclude("Oz"), marker(2)]
+  with_server(() => {
+    expect play(common, lines)[0] == trial(2, "[[0.5,-0.5,-1,-1],[-0.5,0.5,1,1],null]")
+    expect play(Setup { ..common, reference: ["Pz", "Oz"] }, lines)
+      == [rejected(2, "excluded", ["Oz"])]
+  })
+}
