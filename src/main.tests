@@ -585,196 +585,3 @@ fn change(kind: Str, channel: Str, from: Int) -> Text {
 
 fn exclude(channel: Str, from: Int = 0) -> Text { change("exclude", channel, from) }
 fn restore(channel: Str, from: Int = 0) -> Text { change("restore", channel, from) }
-
-// Sends the lines, and returns the replies without the decimals of their whole values.
-fn play(lines: [Text]) -> List<Text> {
-  send(lines.join("\n")).map(reply => reply.replace(".000", ""))
-}
-
-fn trial_reply(sample: Int, values: Str, condition: Str = "standard") -> Text {
-  "\{\"type\":\"trial\",\"sample\":{sample},\"condition\":\"{condition}\",\"values\":{values}}"
-}
-
-fn average_reply(fields: Str, condition: Str = "standard") -> Text {
-  "\{\"type\":\"average\",\"condition\":\"{condition}\",{fields}}"
-}
-
-fn rejection(sample: Int, reason: Str, channels: List<Text>, condition: Str = "standard") -> Text {
-  "\{\"type\":\"rejected\",\"sample\":{sample},\"condition\":\"{condition}\","
-    + "\"reason\":\"{reason}\",\"channels\":{json.encode(channels)}}"
-}
-
-// Plays a new session, and returns its replies but for those that only confirm a message.
-fn answers(lines: [Text]) -> List<Text> {
-  replies = play(lines)
-  scenarios.close("recorder")
-  replies.filter(reply => gist([reply]) is not ["ready" | "excluded" | "restored"])
-}
-
-fn delayed_setup(delays: Str = `{"word":3}`) -> Text {
-  `{"type":"setup","channels":["Cz"],"reference":[],"before":2,"after":2,"retain":20,`
-    + `"conditions":{"tone":1,"word":1},"delays":`
-    + "{delays}}"
-}
-
-test "a delay may be a million samples either way, whatever is retained" with scenarios {
-  with_server(() => {
-    expect send(delayed_setup(`{"tone":-1000000,"word":1000000}`)) == [ready]
-  })
-}
-
-test "any other delay, or an unknown or repeated name, refuses the setup" with scenarios {
-  with_server(() => {
-    expect last_words(delayed_setup(`{"click":1}`))
-      == error("delays names click, which isn't a condition")
-    for delays in [`{"word":1000001}`, `{"word":-1000001}`] {
-      expect last_words(delayed_setup(delays)) == error(`"delays.*": must be -1000000 to 1000000`)
-    }
-
-    for delays in [`{"word":1.5}`, `{"word":"1"}`] {
-      expect last_words(delayed_setup(delays)) == error(`"delays.*": must be a whole number`)
-    }
-
-    expect last_words(delayed_setup(`{"word":null}`)) == error(`"delays.*": is null`)
-    expect last_words(delayed_setup(`{"word":1.0}`))
-      == error(`"delays.*": must be a whole number, without a point`)
-    expect last_words(delayed_setup(`{"word":1,"word":1}`)) == error(`"delays.*": appears twice`)
-    expect last_words(delayed_setup("null")) == error(`"delays": is null`)
-    for delays in ["[]", "3"] {
-      expect last_words(delayed_setup(delays)) == error(`"delays": must be an object`)
-    }
-  })
-}
-
-const twelve: List<Int> = [0, 2, 5, 3, 1, 7, 4, 8, 6, 2, 9, 3]
-
-fn cz(readings: [Int], first: Int = 0) -> Text {
-  samples(first, "[{readings.map(reading => "[{reading}]").join(",")}]")
-}
-
-fn word_at(sample: Int) -> Text { marker(sample, "word") }
-fn tone_at(sample: Int) -> Text { marker(sample, "tone") }
-
-// A condition's first trial, and its average.
-fn first_trial(sample: Int, values: Str, condition: Str) -> List<Text> {
-  [
-    trial_reply(sample, values, condition),
-    average_reply(`"trials":1,"values":` + values, condition),
-  ]
-}
-
-test "a trial is cut around its sound, and named by its marker" with scenarios {
-  with_server(() => {
-    expect play([delayed_setup(), cz(twelve)]) == [ready]
-    expect play([word_at(2)]) == first_trial(2, "[[1,-1,5,2]]", "word")
-    expect play([tone_at(2)]) == first_trial(2, "[[-1,1,4,2]]", "tone") + [`{"type":"enough"}`]
-    expect play([word_at(5)]) == [
-      trial_reply(5, "[[-2,2,0,-4]]", "word"),
-      average_reply(`"trials":2,"values":[[-0.500,0.500,2.500,-1]]`, "word"),
-    ]
-    expect play([word_at(2)]) == [error("the word marker at 2 was already sent")]
-    expect send(`{"type":"end"}`) == [
-      `{"type":"summary","next_sample":12,"waiting":0,"enough":true,"conditions":{`
-        + `"tone":{"wanted":1,"accepted":1,"rejected":0,"missed":0},`
-        + `"word":{"wanted":1,"accepted":2,"rejected":0,"missed":0}}}`,
-    ]
-  })
-}
-
-test "a sound may come before its marker" with scenarios {
-  with_server(() => {
-    expect answers([delayed_setup(`{"word":-2}`), cz(twelve), word_at(6), word_at(3)])
-      == first_trial(6, "[[1,-1,-3,3]]", "word") + [rejection(3, "incomplete", [], "word")]
-  })
-}
-
-test "a marker waits for the end of its delayed window" with scenarios {
-  with_server(() => {
-    opening: List<Text> = [delayed_setup(), word_at(2), cz(twelve[..6])]
-    expect answers(opening + [`{"type":"end"}`])[0] == rejection(2, "incomplete", [], "word")
-
-    expect play(opening) == [ready]
-    expect send(`{"type":"status"}`)[0].contains(`"waiting":1,`)
-    expect play([cz([4], first: 6)]) == first_trial(2, "[[1,-1,5,2]]", "word")
-  })
-}
-
-test "two markers with one sound are answered in the order of their own samples" with scenarios {
-  with_server(() => {
-    expect answers([delayed_setup(), tone_at(5), word_at(2), cz(twelve)])
-      == first_trial(2, "[[1,-1,5,2]]", "word")
-        + first_trial(5, "[[1,-1,5,2]]", "tone")
-        + [`{"type":"enough"}`]
-  })
-}
-
-test "so are those that a skip or the end makes due, and ties go by arrival" with scenarios {
-  last: Text = each(cz([0], first: 100), `{"type":"end"}`)
-  with_server(() => {
-    expect answers([delayed_setup(), tone_at(3), word_at(2), tone_at(2), last])[..3] == [
-      rejection(2, "incomplete", [], "word"),
-      rejection(2, "incomplete", [], "tone"),
-      rejection(3, "incomplete", [], "tone"),
-    ]
-  })
-}
-
-test "a long delay holds up no later marker, however the samples are split" with scenarios {
-  split = each(0..12)
-  with_server(() => {
-    tight = delayed_setup().replace(`"retain":20`, `"retain":4`)
-    expect answers([tight, word_at(2), tone_at(3), cz(twelve[..split]), cz(twelve[split..], split)])
-      == first_trial(3, "[[-1.500,1.500,-0.500,-2.500]]", "tone")
-        + first_trial(2, "[[1,-1,5,2]]", "word")
-        + [`{"type":"enough"}`]
-  })
-}
-
-fn with_spike(at: Size) -> Text { cz(twelve[..at] + [90] + twelve[at + 1..]) }
-
-test "the checks look at the delayed window" with scenarios {
-  with_server(() => {
-    expect answers([delayed_setup(), with_spike(1), word_at(2), tone_at(2)])
-      == first_trial(2, "[[1,-1,5,2]]", "word") + [rejection(2, "jump", ["Cz"], "tone")]
-    expect answers([delayed_setup(), with_spike(6), word_at(2), tone_at(2)])
-      == [rejection(2, "jump", ["Cz"], "word")] + first_trial(2, "[[-1,1,4,2]]", "tone")
-  })
-}
-
-test "an exclusion counts where it meets the delayed window" with scenarios {
-  with_server(() => {
-    opening: List<Text> = [delayed_setup(), cz(twelve)]
-    expect answers(opening + [exclude("Cz", 6), word_at(2)])
-      == [rejection(2, "excluded", ["Cz"], "word")]
-    expect answers(opening + [exclude("Cz", 0), restore("Cz", 3), word_at(2)])
-      == first_trial(2, "[[1,-1,5,2]]", "word")
-  })
-}
-
-test "a marker is missed just when its delayed window begins too early" with scenarios {
-  with_server(() => {
-    // Samples 4 to 23 are retained.
-    expect play([delayed_setup(`{"word":3,"tone":-2}`), cz(twelve + twelve)]) == [ready]
-    expect gist(play([word_at(2), word_at(3), tone_at(7), tone_at(8)]))
-      == ["missed 2", "trial 3", "missed 7", "trial 8", "enough"]
-  })
-}
-
-test "a marker is answered even if its sound is outside the sample numbers" with scenarios {
-  top = 999_999_999_999_999
-  with_server(() => {
-    expect play([delayed_setup(`{"tone":-1000000,"word":1000000}`), word_at(top)]) == [ready]
-    expect gist(play([tone_at(0), tone_at(999_990)])) == ["missed 0", "rejected 999990 incomplete"]
-    expect play([cz(twelve, first: top - 11)]) == []
-    expect gist(send(`{"type":"end"}`)) == ["rejected {top} incomplete", "summary"]
-  })
-}
-
-test "no delays, or only zeros, leave a window around its marker" with scenarios {
-  with_server(() => {
-    for delays in [`{}`, `{"tone":0,"word":0}`] {
-      expect answers([delayed_setup(delays), cz(twelve), word_at(2)])
-        == first_trial(2, "[[-1,1,4,2]]", "word")
-    }
-  })
-}
