@@ -151,87 +151,6 @@ fn gist(replies: [Text]) -> List<Text> {
   })
 }
 
-// Sends samples in which Cz is the square of the sample's number, and M1 is the number.
-fn stream(from: Size, to: Size) -> List<Text> {
-  rows = List.filled_by(to - from, at => "[{(from + at) * (from + at)},{from + at}]")
-  send(samples(from, "[{rows.join(",")}]"))
-}
-
-test "a trial is sent as soon as its marker and its last sample are both there" with scenarios {
-  with_server(() => {
-    expect send(setup) == [ready]
-    expect send(marker(3)) == []
-    expect stream(0, 4) == []
-    expect stream(4, 5) == [
-      `{"type":"trial","sample":3,"condition":"standard",`
-        + `"values":[[-1.000,1.000,5.000,11.000],[0.000,0.000,0.000,0.000]]}`,
-      `{"type":"average","condition":"standard","trials":1,`
-        + `"values":[[-1.000,1.000,5.000,11.000],[0.000,0.000,0.000,0.000]]}`,
-    ]
-    expect gist(send(marker(2))) == ["trial 2"]
-  })
-}
-
-test "a marker is missed once its window's first sample is no longer retained" with scenarios {
-  with_server(() => {
-    expect send(setup) == [ready]
-    expect stream(0, 10) == []
-    expect gist(send(marker(6))) == ["trial 6"]
-    expect send(marker(5)) == [`{"type":"missed","sample":5,"condition":"standard"}`]
-  })
-}
-
-test "overlapping trials are all cut from a block longer than what's retained" with scenarios {
-  with_server(() => {
-    expect send(setup) == [ready]
-    for sample in [4, 2, 3] { expect send(marker(sample)) == [] }
-    expect gist(stream(0, 20)) == ["trial 2", "trial 3", "trial 4"]
-  })
-}
-
-test "a window that the start, a gap or the end cuts short is rejected" with scenarios {
-  with_server(() => {
-    expect send(setup) == [ready]
-    for sample in [1, 5, 21, 22, 23] { expect send(marker(sample)) == [] }
-    expect stream(0, 6) == [
-      `{"type":"rejected","sample":1,"condition":"standard","reason":"incomplete","channels":[]}`,
-    ]
-    expect gist(stream(20, 24)) == ["rejected 5 incomplete", "rejected 21 incomplete", "trial 22"]
-    expect gist(send(`{"type":"end"}`)) == ["rejected 23 incomplete", "summary"]
-  })
-}
-
-test "a marker with an unknown condition, or one that's sent again, is refused" with scenarios {
-  with_server(() => {
-    expect send(setup) == [ready]
-    expect stream(0, 4) == []
-    expect send(marker(2, "loud")) == [error("there's no condition named loud")]
-    expect gist(send(marker(2))) == ["trial 2"]
-    expect send(marker(2)) == [error("the standard marker at 2 was already sent")]
-    expect gist(send(marker(2, "deviant"))) == ["trial 2"]
-  })
-}
-
-test "a rejection gives its reason and its channels" with scenarios {
-  with_server(() => {
-    expect send(setup) == [ready]
-    for sample in [2, 6, 10] { expect send(marker(sample)) == [] }
-    expect send(samples(0, "[[3,0],[3,1],[3,0],[3.4,1]]"))
-      == [`{"type":"rejected","sample":2,"condition":"standard","reason":"flat","channels":["Cz"]}`]
-    expect gist(send(samples(4, "[[0,0],[1,1],[51,0],[52,1]]"))) == ["rejected 6 jump"]
-    expect gist(send(samples(8, "[[0,0],[51,1],[100,0],[151,1]]"))) == ["trial 10"]
-  })
-}
-
-test "the setup's limits replace the usual ones" with scenarios {
-  with_server(() => {
-    expect send(setup.replace(`"retain"`, `"flat":null,"blink":20.5,"retain"`)) == [ready]
-    for sample in [2, 6] { expect send(marker(sample)) == [] }
-    expect gist(send(samples(0, "[[0,0],[0,0],[10,0],[20.5,0],[0,0],[0,0],[10,0],[20.501,0]]")))
-      == ["trial 2", "rejected 6 blink"]
-  })
-}
-
 // Sends a marker and its window, in which Cz rises to `peak` above M1 at the marker.
 fn tone(sample: Int, condition: Str, peak: Int, on: Str = "recorder") -> List<Text> {
   rows = "[[0,0],[1,1],[{peak},0],[1,1]]"
@@ -244,55 +163,6 @@ fn average(condition: Str, trials: Int, peak: Str) -> Text {
     + `"values":[[0.000,0.000,`
     + peak
     + `,0.000],[0.000,0.000,0.000,0.000]]}`
-}
-
-test "an average has only its own condition's accepted trials" with scenarios {
-  with_server(() => {
-    expect send(setup) == [ready]
-    expect tone(2, "standard", 10)[1] == average("standard", 1, "10.000")
-    expect tone(6, "deviant", -40)[1] == average("deviant", 1, "-40.000")
-    expect tone(10, "standard", 900) == [
-      `{"type":"rejected","sample":10,"condition":"standard","reason":"jump","channels":["Cz"]}`,
-    ]
-    expect send(marker(3)) == [`{"type":"missed","sample":3,"condition":"standard"}`]
-    expect tone(14, "standard", 5)[1] == average("standard", 2, "7.500")
-    expect tone(18, "standard", 5)[1] == average("standard", 3, "6.667")
-  })
-}
-
-test "enough is said once, when the last condition has its trials" with scenarios {
-  with_server(() => {
-    expect send(setup) == [ready]
-    expect gist(tone(2, "standard", 1)) == ["trial 2"]
-    expect gist(tone(6, "standard", 1)) == ["trial 6"]
-    expect gist(tone(10, "standard", 1)) == ["trial 10"]
-    expect gist(tone(14, "deviant", 900)) == ["rejected 14 jump"]
-    expect tone(18, "deviant", 1)[1..] == [average("deviant", 1, "1.000"), `{"type":"enough"}`]
-    expect gist(tone(22, "deviant", 1)) == ["trial 22"]
-  })
-}
-
-test "the status and the summary count each condition's markers" with scenarios {
-  with_server(() => {
-    expect send(setup) == [ready]
-    _ = tone(2, "standard", 1)
-    _ = tone(6, "deviant", 900)
-    _ = tone(10, "standard", 1)
-    for sample in [3, 50] { _ = send(marker(sample)) }
-    expect send(`{"type":"status"}`) == [
-      `{"type":"status","next_sample":12,"waiting":1,"enough":false,"conditions":{`
-        + `"standard":{"wanted":2,"accepted":2,"rejected":0,"missed":1},`
-        + `"deviant":{"wanted":1,"accepted":0,"rejected":1,"missed":0}}}`,
-    ]
-
-    expect gist(tone(14, "deviant", 1)) == ["trial 14", "enough"]
-    last = write_bytes("recorder", `{"type":"end"}` + "\n", 1s)
-    expect last.is_closed()
-    expect last.bytes().utf8_lossy().lines()[1]
-      == `{"type":"summary","next_sample":16,"waiting":0,"enough":true,"conditions":{`
-        + `"standard":{"wanted":2,"accepted":2,"rejected":1,"missed":1},`
-        + `"deviant":{"wanted":1,"accepted":1,"rejected":1,"missed":0}}}`
-  })
 }
 
 test "recorders that stream at the same time each get their own averages" with scenarios {

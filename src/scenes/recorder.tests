@@ -102,6 +102,11 @@ pub fn marker(sample: Int, condition: Str = "tone") -> Text {
   message("marker", marker_fields(sample, condition))
 }
 
+// A marker and its window for the usual setup, in which Cz rises to `peak` above M1 at the marker.
+pub fn marker_and_window(sample: Int, peak: Int, condition: Str = "tone") -> List<Text> {
+  [marker(sample, condition), samples(sample - 2, "[[0,0],[1,1],[{peak},0],[1,1]]")]
+}
+
 pub fn exclude(channel: Str, from: Int = 0) -> Text {
   message("exclude", "\"channel\":\"{channel}\",\"from\":{from}")
 }
