@@ -31,111 +31,12 @@ const setup = `{"type":"setup","channels":["Cz","M1"],"before":2,"after":2,"reta
 
 const ready = `{"type":"ready","trial_size":4}`
 
-test "a session is set up once" with scenarios {
-  with_server(() => {
-    expect send(setup) == [ready]
-    expect send(setup) == [error("the session is already set up")]
-  })
-}
-
-test "a connection that doesn't begin with a good setup is closed" with scenarios {
-  with_server(() => {
-    expect last_words(`{"type":"end"}`) == error("the first message must be a setup")
-    expect last_words(setup.replace(`"retain":6`, `"retain":3`))
-      == error("retain must be at least before + after")
-    expect last_words("hello") == error("must be JSON, but has a syntax error at byte 0")
-    expect last_words(setup.replace("retain", "retian"))
-      == error("line 1: retian isn't allowed here. Did you mean retain?")
-    expect last_words(setup.replace("deviant", "standard"))
-      == error(`"conditions.*": appears twice`)
-    expect last_words(setup.replace(`"before":2`, `"before":0`))
-      == error(`"before": must be 1 to 1000000`)
-  })
-}
-
-test "a bad line later on is refused, and the session goes on" with scenarios {
-  with_server(() => {
-    expect send(setup) == [ready]
-    expect send(`{"type":"dance"}`)
-      == [error(`"type": must be setup, samples, marker, exclude, restore, status or end`)]
-    expect send("x".repeat((1 << 20) + 1)) == [error("a line may have at most 1048576 bytes")]
-    expect send(setup) == [error("the session is already set up")]
-  })
-}
-
-test "an unknown field is refused in every kind of message" with scenarios {
-  with_server(() => {
-    expect send(setup) == [ready]
-    lines: List<Text> = [samples(0, "[[1,2]]"), marker(2), exclude("Cz"), restore("Cz")]
-    for line in lines + [`{"type":"status"}`, `{"type":"end"}`] {
-      expect gist(send(line.replace("}", `,"extra":1}`))) == ["error"]
-    }
-
-    expect send(`{"type":"status"}`)[0].starts_with(`{"type":"status","next_sample":0,"waiting":0,`)
-  })
-}
-
-test "a line may fill its limit, come in pieces, or end with CR LF" with scenarios {
-  with_server(() => {
-    expect send(setup + "\r") == [ready]
-    expect send(samples(0, "[[1,2]]").pad_end(1 << 20)) == []
-    expect exchange(`{"type":"samples","first":1,"rows":[[1,2],[3`) == []
-    expect send(".5,4]]}") == []
-    expect next_sample() == 3
-  })
-}
-
 fn samples(first: Int, rows: Str) -> Text {
   `{"type":"samples","first":` + "{first},\"rows\":{rows}}"
 }
 
 fn next_sample() -> Int {
   json.parse(send(`{"type":"status"}`)[0]).at("next_sample").int() catch _ { panic("no status") }
-}
-
-test "samples may skip ahead, but can't go back" with scenarios {
-  with_server(() => {
-    expect send(setup) == [ready]
-    expect send(samples(0, "[[1,2],[3.5,-4e-1]]")) == []
-    expect next_sample() == 2
-    expect send(samples(1, "[[1,2],[3,4]]")) == [error("samples can't go back: the next one is 2")]
-    expect send(samples(10, "[[1,2]]")) == []
-    expect next_sample() == 11
-  })
-}
-
-test "a block with no rows does nothing, wherever it claims to start" with scenarios {
-  with_server(() => {
-    expect send(setup) == [ready]
-    expect send(samples(0, "[[1,2],[3,4]]")) == []
-    for first in [0, 2, 50] { expect send(samples(first, "[]")) == [] }
-    expect next_sample() == 2
-  })
-}
-
-test "the last sample number can be used, and then no more" with scenarios {
-  with_server(() => {
-    expect send(setup) == [ready]
-    expect gist(tone(999_999_999_999_998, "standard", 1)) == ["trial 999999999999998"]
-    expect send(samples(999_999_999_999_999, "[[1,2]]"))
-      == [error("samples can't go back: the next one is 1000000000000000")]
-    expect send(marker(999_999_999_999_999)) == []
-    expect gist(send(`{"type":"end"}`)) == ["rejected 999999999999999 incomplete", "summary"]
-  })
-}
-
-test "a block with one bad row is refused whole" with scenarios {
-  with_server(() => {
-    expect send(setup) == [ready]
-    expect send(samples(0, "[[1,2],[3]]"))
-      == [error("each row must have 2 values, one for each channel")]
-    expect send(samples(0, "[[1,2],[3,10000000.001]]"))
-      == [error(`"rows[1][1]": must be -10000000.0 to 10000000.0`)]
-    expect send(samples(0, `[[1,2],[3,"NaN"]]`)) == [error(`"rows[1][1]": must be a finite number`)]
-    expect send(samples(999_999_999_999_999, "[[1,2],[3,4]]"))
-      == [error("a sample's number may be at most 999999999999999")]
-    expect next_sample() == 0
-  })
 }
 
 fn marker(sample: Int, condition: Str = "standard") -> Text {
@@ -403,55 +304,3 @@ test "whenever a shutdown comes, a recorder gets whole answers and then a summar
     expect read_through_shutdown(lines, delay: time_to_read - 1.5s) == whole
   })
 }
-
-// A setup that retains one trial, with any other fields. It has no reference unless they give one.
-fn setup_of(channels: [Text], before: Size, after: Size, fields: [Text] = []) -> Text {
-  var all: List<Text> = [
-    `"type":"setup","conditions":{"standard":2}`,
-    "\"channels\":{json.encode(copy channels)}",
-    "\"before\":{before},\"after\":{after},\"retain\":{before + after}",
-  ]
-
-  if not fields.any(field => field.starts_with(`"reference"`)) { all.push(`"reference":[]`) }
-  "\{{(all + fields).join(",")}}"
-}
-
-test "a block with NaN or an infinity is refused whole, with advice that works" with scenarios {
-  reading = each("NaN", "Infinity", "-Infinity")
-  with_server(() => {
-    expect send(setup_of(["Cz"], 2, 2)) == [ready]
-    [reply] = send(samples(0, "[[0],[{reading}]]")) else panic("there's one reply")
-    expect gist([reply]) == ["error"]
-    expect reply.contains("finite") and reply.contains("skip")
-    expect not reply.contains("null") and not reply.contains("string")
-    expect next_sample() == 0
-
-    expect send(samples(0, "[[0]]") + "\n" + samples(2, "[[0]]")) == []
-    expect next_sample() == 3
-  })
-}
-
-test "wherever NaN or an infinity is in a line, no reply suggests null or a string" with scenarios {
-  word = each("NaN", "Infinity", "-Infinity")
-  with_server(() => {
-    expect send(setup) == [ready]
-    limits = setup.replace(`"retain"`, `"flat":0.5,"flat_samples":2,"jump":null,"retain"`)
-    block = samples(0, "[[1, -2.5e-3]]")
-    for line in [limits, block, "\u{feff}{block}", marker(2, `se\u00f1al`), `{"type":"status"}`] {
-      chars = line.char_list().map(char => "{char}")
-      for at in 0..=chars.size {
-        [reply] =
-          send((chars[..at] + [word] + chars[at..]).join("")) else panic("there's one reply")
-        expect gist([reply]) == ["error"]
-        expect not reply.contains("null") and not reply.contains("string")
-      }
-    }
-  })
-}
-
-fn change(kind: Str, channel: Str, from: Int) -> Text {
-  "\{\"type\":\"{kind}\",\"channel\":\"{channel}\",\"from\":{from}}"
-}
-
-fn exclude(channel: Str, from: Int = 0) -> Text { change("exclude", channel, from) }
-fn restore(channel: Str, from: Int = 0) -> Text { change("restore", channel, from) }

@@ -2,7 +2,7 @@
 import server/scenarios
 import ./recorder {
   Setup, error, exclude, gist, last_words, lively, marker, play, rejected, samples,
-  samples_by_channel, send, set_up, trial, with_server,
+  samples_by_channel, set_up, trial, with_server,
 }
 
 test "a setup can't look for blinks only on its lone reference, which is all zeros" with scenarios {
@@ -38,7 +38,7 @@ test "one blink channel is enough, if it isn't the lone reference" with scenario
     Setup { unchecked: `["Cz"]`, reference: [] },
     Setup { unchecked: `["Cz"]`, reference: ["Cz", "M1"] },
   )
-  with_server(() => { expect gist(send([sighted.line()])) == ["ready"] })
+  with_server(() => set_up(sighted))
 }
 
 test "a trial that could no longer show a blink is rejected as excluded" with scenarios {

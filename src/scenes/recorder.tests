@@ -48,6 +48,10 @@ pub fn last_words(line: Str) -> Text {
   copy reply.bytes().utf8_lossy().trim()
 }
 
+pub fn ask_next_sample() -> Int {
+  json.parse(send([status])[0]).at("next_sample").int() catch _ { panic("no status") }
+}
+
 // These build what a recorder sends.
 
 // The fields from `conditions` on are written in JSON, so that a test can send a null or a mistake.
