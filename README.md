@@ -179,7 +179,7 @@ The proofs run from each request, once it's parsed, to each reply, before it's w
 - That a recorder that got `ready` never loses its session to another caller. It's proved that a session reads only from a connection that's marked as one that the listener may never evict. That the listener heeds the mark, and how many places it has, are only tested, from loopback addresses.
 - That the quotas are the numbers above, and the timeouts, shutdown and memory.
 
-src/model.tests compares the whole server with a plain model, on generated setups and sessions that include mistakes. It checks every reply, and which message it follows. src/main.tests has examples and misbehaving clients, and test/ runs the built server at its largest sizes and when it's full. slow/trickle.py, which takes 80 s and is run by hand, has a slow recorder on a full server. It hasn't been tried with a real amplifier.
+src/model.tests compares the whole server with a plain model, on generated setups and sessions that include mistakes. It checks every reply, and which message it follows. src/scenes/ has examples and misbehaving clients, and test/ runs the built server at its largest sizes and when it's full. slow/trickle.py, which takes 80 s and is run by hand, has a slow recorder on a full server. It hasn't been tried with a real amplifier.
 
 ## The code
 | In src/ | |
