@@ -1,8 +1,8 @@
 // Blocks of samples: how they're numbered, and which are refused.
 import server/scenarios
 import ./recorder {
-  Setup, ask_next_sample, end, error, gist, marker, marker_and_window, samples, send, set_up,
-  with_server,
+  Setup, ask_next_sample, end, error, gist, marker, marker_and_window, rejected, samples, send,
+  set_up, trial, with_server,
 }
 
 test "samples may skip ahead, but can't go back" with scenarios {
@@ -65,5 +65,25 @@ test "a block with NaN or an infinity is refused whole, with advice that works" 
 
     expect send([samples(0, "[[0]]"), samples(2, "[[0]]")]) == []
     expect ask_next_sample() == 3
+  })
+}
+
+test "a refused block may be corrected before the next one" with scenarios {
+  with_server(() => {
+    set_up(Setup {})
+    expect gist(send([marker(2), samples(0, "[[0,0],[2]]")])) == ["error"]
+    expect send([samples(0, "[[0,0],[2,1]]"), samples(2, "[[5,0],[3,1]]")])[0]
+      == trial(2, "[[-0.5,0.5,4.5,1.5],[0,0,0,0]]")
+  })
+}
+
+test "a refused block's samples are lost once the next block is taken" with scenarios {
+  with_server(() => {
+    set_up(Setup {})
+    expect gist(send([marker(2), samples(0, "[[0,0],[2]]")])) == ["error"]
+    expect send([samples(2, "[[5,0],[3,1]]")]) == [rejected(2, "incomplete", [])]
+    expect send([samples(0, "[[0,0],[2,1]]")])
+      == [error("samples can't go back: the next one is 4")]
+    expect send([marker(2)]) == [error("the tone marker at 2 was already sent")]
   })
 }

@@ -125,3 +125,13 @@ test "two references may read alike, but another channel can't read their mean" 
       == [rejected(2, "flat", ["Cz"])]
   })
 }
+
+test "a channel is flat if it reads the same as what remains of the reference" with scenarios {
+  setup = Setup { channels: ["Cz", "M1", "M2", "Oz"], reference: ["M1", "M2", "Oz"] }
+  block = samples_by_channel([[0, 3, 6, 5], m1, [0, 4, 3, 6], [0, 6, 0, 2]])
+  with_server(() => {
+    expect play(setup, [block, marker(2)])[0]
+      == trial(2, "[[0.5,-0.5,2.5,1.5],[1,-1,6,1],[0,0,-1,2],[-1,1,-5,-3]]")
+    expect play(setup, [block, exclude("Oz"), marker(2)]) == [rejected(2, "flat", ["Cz"])]
+  })
+}

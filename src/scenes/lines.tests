@@ -1,8 +1,10 @@
 // Reading each line as a message.
+import net
+import server/listener
 import server/scenarios
 import ./recorder {
-  Setup, ask_next_sample, end, error, exclude, gist, marker, restore, samples, send, send_text,
-  set_up, status, with_server,
+  Setup, as_text, ask_next_sample, end, error, exclude, gist, marker, restore, samples, send,
+  send_text, set_up, status, with_server,
 }
 
 test "a bad line after the setup is refused, and the session goes on" with scenarios {
@@ -52,5 +54,27 @@ test "wherever NaN or an infinity is in a line, no reply suggests null or a stri
         expect not reply.contains("null") and not reply.contains("string")
       }
     }
+  })
+}
+
+// Sends the text and closes the sending side. Returns the replies, once the server has closed too.
+fn send_and_half_close(text: Str) -> List<Text> {
+  socket = net.connect("127.0.0.1", 8090) catch _ { panic("the server is listening") }
+  expect Net.write(socket, text) is :sent
+  Net.shutdown(socket)
+
+  var connection = listener.wrap_outgoing(socket.id(), 5s), received = List<u8>()
+  loop {
+    received.append(connection.read_some(16_000) catch :closed { break })
+  }
+
+  received.utf8_lossy().lines().map(line => copy line)
+}
+
+test "even the last line counts only once its line feed has come" with scenarios {
+  text = as_text([Setup {}.line(), marker(2)]) + end
+  with_server(() => {
+    expect gist(send_and_half_close(text)) == ["ready"]
+    expect gist(send_and_half_close(text + "\n")) == ["ready", "rejected 2 incomplete", "summary"]
   })
 }
