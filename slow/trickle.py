@@ -9,10 +9,10 @@ import time
 from pathlib import Path
 
 sys.path.insert(0, str(Path(__file__).parent.parent / "test"))
-from full import FULL, ask, connect, large_session, leave, server_with, set_up
+from harness import FULL, ask, connect, large_session, leave, running_server, set_up
 
 
-@server_with("400M")
+@running_server(memory="400M")
 def main():
     recorder = large_session()
     line = json.dumps({"type": "samples", "first": 31_000, "rows": [[0] * 256] * 10}).ljust(7999) + "\n"

@@ -6,31 +6,6 @@ const channels: List<Name> = ["Fp1", "Cz", "M1"]
 
 fn some_channels() -> List<Name> { channels.filter(_ => each(false, true)) }
 
-test "under any setup that's accepted, a large blink on a named blink channel spoils the trial" {
-  named = some_channels()
-  setup = Setup {
-    channels,
-    reference: some_channels(),
-    unchecked: some_channels(),
-    blink_channels: named,
-    before: 1,
-    after: 1,
-    retain: 2,
-    conditions: Map.of_pairs([("tone", 1)]),
-    flat: none,
-    jump: none,
-  }
-
-  agreed = Plan(setup) catch _ { return }
-  for blinking in named {
-    var samples = Recording(channels.size, 2)
-    samples.add(0, [0, 0, 0])
-    samples.add(1, channels.map(name => Reading(if name == blinking { 400_000 } else { 0 })))
-    expect judge(agreed, samples, Exclusions(channels.size), 1)
-      is :spoiled(Finding { artifact: :blink, .. })
-  }
-}
-
 fn plain_setup() -> Setup {
   Setup {
     channels,
@@ -55,6 +30,26 @@ fn judged(setup: Setup, excluded: [Name], rises: List<Reading> = [1000, 2000, 30
   judge(agreed, samples, aside, 1)
 }
 
+fn catches_blink_on(blinking: Name, setup: Setup) -> Bool {
+  rises = channels.map(name => Reading(if name == blinking { 400_000 } else { 0 }))
+  judged(setup, [], rises) is :spoiled(Finding { artifact: :blink, .. })
+}
+
+test "under any setup that's accepted, a large blink on a named blink channel spoils the trial" {
+  named = some_channels()
+  setup = Setup {
+    ..plain_setup(),
+    reference: some_channels(),
+    unchecked: some_channels(),
+    blink_channels: named,
+    flat: none,
+    jump: none,
+  }
+
+  _ = Plan(setup) catch _ { return }
+  for blinking in named { expect catches_blink_on(blinking, setup) }
+}
+
 test "under any setup that's accepted with blink on, there's a blink that it catches" {
   setup = Setup {
     ..plain_setup(),
@@ -66,10 +61,7 @@ test "under any setup that's accepted with blink on, there's a blink that it cat
   }
 
   _ = Plan(setup) catch _ { return }
-  expect channels.any(blinking => {
-    rises = channels.map(name => Reading(if name == blinking { 400_000 } else { 0 }))
-    judged(setup, [], rises) is :spoiled(Finding { artifact: :blink, .. })
-  })
+  expect channels.any(blinking => catches_blink_on(blinking, setup))
 }
 
 test "a trial needs its essential channels, and at least one" {

@@ -1,63 +1,12 @@
 #!/usr/bin/env python3
 """Runs the built server with the memory for a few sessions, and has more recorders connect."""
 import json
-import os
-import socket
-import subprocess
 import time
-from contextlib import contextmanager
 
-PORT = int(os.environ["PORT"])
-READY = {"type": "ready", "trial_size": 2}
-FULL = {"type": "error", "message": "the server is full"}
-
-TINY = dict(channels=["Cz"], reference=[], before=1, after=1, retain=2, conditions={"tone": 1})
-LARGE = dict(channels=[f"E{i}" for i in range(256)], reference=[], before=400, after=3500,
-             retain=31_000, conditions={f"c{i}": 1 for i in range(8)})
+from harness import FULL, LARGE, READY, ask, connect, large_session, leave, reply, running_server, set_up
 
 
-@contextmanager
-def server_with(memory):
-    command = [os.environ["PROGRAM"], "--listen", f"127.0.0.1:{PORT}"]
-    environment = {**os.environ, "STET_MEMORY": memory}
-    with subprocess.Popen(command, stdout=subprocess.PIPE, env=environment) as server:
-        try:
-            assert server.stdout.readline().startswith(b"listening on")
-            yield
-        finally:
-            server.terminate()
-    assert server.returncode == 0
-
-
-def connect(caller=1):
-    """Each caller has a loopback address of its own."""
-    source = (f"127.0.0.{caller}", 0)
-    return socket.create_connection(("127.0.0.1", PORT), 60, source).makefile("rw")
-
-
-def tell(stream, kind, **fields):
-    print(json.dumps({"type": kind, **fields}), file=stream, flush=True)
-
-
-def reply(stream):
-    return json.loads(stream.readline())
-
-
-def ask(stream, kind, **fields):
-    tell(stream, kind, **fields)
-    return reply(stream)
-
-
-def set_up(stream, setup=TINY):
-    return ask(stream, "setup", **setup)
-
-
-def leave(stream):
-    assert ask(stream, "end")["type"] == "summary"
-    assert stream.read() == ""
-
-
-@server_with("2G")
+@running_server(memory="2G")
 def crowd():
     resting = [connect(), connect()]
     assert [set_up(stream) for stream in resting] == [READY, READY]
@@ -77,18 +26,7 @@ def crowd():
     assert set_up(connect()) == READY
 
 
-def large_session():
-    """Fills the retained samples, and gets one trial."""
-    stream = connect()
-    assert set_up(stream, LARGE)["type"] == "ready"
-    for first in range(0, 31_000, 100):
-        tell(stream, "samples", first=first, rows=[[n % 10] * 256 for n in range(100)])
-    assert ask(stream, "marker", sample=1000, condition="c0")["type"] == "trial"
-    assert reply(stream)["trials"] == 1
-    return stream
-
-
-@server_with("400M")
+@running_server(memory="400M")
 def second_large_session():
     first = large_session()
     assert set_up(connect(2), LARGE) == FULL
@@ -122,7 +60,7 @@ def places_go_by_memory_alone():
     for memory, places in sizes.items():
         for callers in ([1, 1, 1], [1, 2, 2], [1, 2, 3]):
             print(f"{memory}, called by {callers[:places]}", flush=True)
-            with server_with(memory):
+            with running_server(memory):
                 has_places_for(callers[:places])
 
 

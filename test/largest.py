@@ -1,14 +1,13 @@
 #!/usr/bin/env python3
 """Runs the built server on real sockets, with the largest sessions that its quotas allow."""
 import json
-import os
 import socket
-import subprocess
 import threading
 import time
 from concurrent.futures import ThreadPoolExecutor
 
-PORT = int(os.environ["PORT"])
+from harness import PORT, running_server
+
 MAX_LINE = 1 << 20
 TOP = 10_000_000  # the largest reading, in microvolts
 NO_CHECKS = {"flat": None, "jump": None, "blink": None, "drift": None}
@@ -86,16 +85,19 @@ def most_samples():
     fill_every_quota(channels=8, size=125_000, retain=1_000_000)
 
 
-def longest_stretches():
-    """Times trials of a million samples in which every stretch is nearly flat, and the last one is."""
-    size = 1_000_000
+def find_last_flat_stretch(channels, reference, row):
+    """Times trials of a million values in which every stretch is nearly flat, and the last one is.
+
+    row(n, level) gives the readings at sample n that put the last channel at that level.
+    """
+    size, per_line = 1_000_000 // channels, 50_000 // channels
 
     def lines(stretch):
-        # The readings climb a nanovolt a sample, until the last, which repeats the one before.
-        yield setup(1, 1, reference=[], before=1, after=size - 1, retain=size,
+        # The level climbs a nanovolt a sample, until the last, which repeats the one before.
+        yield setup(channels, 1, reference=reference, before=1, after=size - 1, retain=size,
                     flat=(stretch - 1) / 1000, flat_samples=stretch)
-        for first in range(0, size, 50_000):
-            rows = [[min(n, size - 2) / 1000] for n in range(first, first + 50_000)]
+        for first in range(0, size, per_line):
+            rows = [row(n, min(n, size - 2) / 1000) for n in range(first, first + per_line)]
             yield compact({"type": "samples", "first": first, "rows": rows})
         sent.append(time.monotonic())
         yield marker(1)
@@ -103,29 +105,18 @@ def longest_stretches():
     for stretch in (2, 1000, size // 2, size):
         sent = []
         answer = list(session(lines(stretch)))[1]
-        assert answer["reason"] == "flat", answer
+        assert (answer["reason"], answer["channels"]) == ("flat", [f"E{channels - 1}"]), answer
         assert time.monotonic() - sent[0] < 5
+
+
+def longest_stretches():
+    find_last_flat_stretch(channels=1, reference=[], row=lambda n, level: [level])
 
 
 def longest_bridges():
-    """The same, where the stretches show only once a lively reference is subtracted."""
-    size = 500_000
-
-    def lines(stretch):
-        yield setup(2, 1, reference=["E0"], before=1, after=size - 1, retain=size,
-                    flat=(stretch - 1) / 1000, flat_samples=stretch)
-        for first in range(0, size, 25_000):
-            rows = [[n % 2 * 1000, n % 2 * 1000 + min(n, size - 2) / 1000]
-                    for n in range(first, first + 25_000)]
-            yield compact({"type": "samples", "first": first, "rows": rows})
-        sent.append(time.monotonic())
-        yield marker(1)
-
-    for stretch in (2, 1000, size // 2, size):
-        sent = []
-        answer = list(session(lines(stretch)))[1]
-        assert (answer["reason"], answer["channels"]) == ("flat", ["E1"]), answer
-        assert time.monotonic() - sent[0] < 5
+    """The flat stretch shows only once a lively reference is subtracted."""
+    find_last_flat_stretch(channels=2, reference=["E0"],
+                           row=lambda n, level: [n % 2 * 1000, n % 2 * 1000 + level])
 
 
 def most_markers():
@@ -238,19 +229,13 @@ def many_recorders():
 
 
 def main():
-    command = [os.environ["PROGRAM"], "--listen", f"127.0.0.1:{PORT}"]
-    with subprocess.Popen(command, stdout=subprocess.PIPE) as server:
-        try:
-            assert server.stdout.readline().startswith(b"listening on")
-            for check in (most_channels, most_samples, longest_stretches, longest_bridges,
-                          most_markers, most_changes, most_changes_in_one_trial, longest_delays,
-                          hostile_lines, many_recorders):
-                began = time.monotonic()
-                check()
-                print(f"{check.__name__}: {time.monotonic() - began:.1f} s", flush=True)
-        finally:
-            server.terminate()
-    assert server.returncode == 0
+    with running_server():
+        for check in (most_channels, most_samples, longest_stretches, longest_bridges,
+                      most_markers, most_changes, most_changes_in_one_trial, longest_delays,
+                      hostile_lines, many_recorders):
+            began = time.monotonic()
+            check()
+            print(f"{check.__name__}: {time.monotonic() - began:.1f} s", flush=True)
 
 
 if __name__ == "__main__":
