@@ -13,7 +13,6 @@ pub data Criteria {
   drift: Size?,
   checked: List<Size>,         // where to look for flatness, jumps and drifts
   blink_channels: List<Size>,  // where to look for blinks
-  in_reference: List<Bool>,    // for each channel, whether the reference names it
 }
 
 // They're looked for in this order, since a dead or popping electrode can also look like a blink,
@@ -23,9 +22,7 @@ pub type Artifact = flat | jump | blink | drift
 pub data Finding { artifact: Artifact, channels: List<Size> }
 
 pub fn Criteria.fits(self, channels: Size) -> Bool {
-  @checked.all(channel => channel < channels)
-    and @blink_channels.all(channel => channel < channels)
-    and @in_reference.size == channels
+  @checked.all(channel => channel < channels) and @blink_channels.all(channel => channel < channels)
 }
 
 spec fn has_jump(wave: [Int], limit: Size?) -> Bool {
@@ -47,26 +44,31 @@ pub spec fn Criteria.shows(
   channel: Int,
   window: [List<Reading>?],
   waves: [Wave?],
+  reference: [Size],
 ) -> Bool {
   some(some(readings)) = window.get(channel) else return false
   some(some(wave)) = waves.get(channel) else return false
   match artifact {
     :flat => @checked.has(channel)
       and (has_flat_stretch(readings, @flat_samples, @flat)
-        or (@in_reference.get(channel) is some(false)
-          and has_flat_stretch(wave, @flat_samples, @flat)))
+        or (not reference.has(channel) and has_flat_stretch(wave, @flat_samples, @flat)))
     :jump => @checked.has(channel) and has_jump(wave, @jump)
     :blink => @blink_channels.has(channel) and has_swing(wave, @blink)
     :drift => @checked.has(channel) and has_swing(wave, @drift)
   }
 }
 
-pub spec fn Criteria.is_clean(self, window: [List<Reading>?], waves: [Wave?]) -> Bool {
+pub spec fn Criteria.is_clean(
+  self,
+  window: [List<Reading>?],
+  waves: [Wave?],
+  reference: [Size],
+) -> Bool {
   every channel in 0..window.size {
-    not @shows(:flat, channel, window, waves)
-      and not @shows(:jump, channel, window, waves)
-      and not @shows(:blink, channel, window, waves)
-      and not @shows(:drift, channel, window, waves)
+    not @shows(:flat, channel, window, waves, reference)
+      and not @shows(:jump, channel, window, waves, reference)
+      and not @shows(:blink, channel, window, waves, reference)
+      and not @shows(:drift, channel, window, waves, reference)
   }
 }
 
@@ -76,20 +78,24 @@ pub spec fn Criteria.is_reported(
   found: Finding,
   window: [List<Reading>?],
   waves: [Wave?],
+  reference: [Size],
 ) -> Bool {
   not found.channels.is_empty()
     and found.channels.all(channel => channel < window.size)
     and every channel in 0..window.size {
-      found.channels.has(channel) == @shows(found.artifact, channel, window, waves)
-        and (found.artifact is :flat or not @shows(:flat, channel, window, waves))
-        and (found.artifact is (:flat | :jump) or not @shows(:jump, channel, window, waves))
-        and (found.artifact is not :drift or not @shows(:blink, channel, window, waves))
+      found.channels.has(channel) == @shows(found.artifact, channel, window, waves, reference)
+        and (found.artifact is :flat or not @shows(:flat, channel, window, waves, reference))
+        and (found.artifact is (:flat | :jump)
+          or not @shows(:jump, channel, window, waves, reference))
+        and (found.artifact is not :drift or not @shows(:blink, channel, window, waves, reference))
     }
 }
 
 // Returns the first kind of artifact that the trial has, with every channel that shows it.
-pub fn Criteria.inspect(self, window: Window, waves: Trial) -> Finding? {
+// `reference` has the positions of the reference channels.
+pub fn Criteria.inspect(self, window: Window, waves: Trial, reference: [Size]) -> Finding? {
   require @fits(window.size) and waves.size == window.size
+  proved require every channel in reference { channel < window.size }
   proved require every channel, place in waves { (place is none) == (window[channel] is none) }
   proved require every place in window {
     if place is some(readings) { 2 <= @flat_samples <= readings.size }
@@ -99,21 +105,26 @@ pub fn Criteria.inspect(self, window: Window, waves: Trial) -> Finding? {
     if place is some(wave) { 2 <= @flat_samples <= wave.size }
   }
 
-  claim (result is none) == @is_clean(window, waves)
-  claim if result is some(found) { @is_reported(found, window, waves) }
+  claim (result is none) == @is_clean(window, waves, reference)
+  claim if result is some(found) { @is_reported(found, window, waves, reference) }
 
   if @flat is some(limit) {
+    in_reference = flags_of(reference, window.size)
     channels = @checked.filter(channel => {
       readings = window[channel] else return false
       wave = waves[channel] else return false
       goes_flat(readings, @flat_samples, limit)
-        or (not @in_reference[channel] and goes_flat(wave, @flat_samples, limit))
+        or (not in_reference[channel] and goes_flat(wave, @flat_samples, limit))
     })
+
+    prove every channel in 0..window.size {
+      channels.has(channel) == @shows(:flat, channel, window, waves, reference)
+    }
 
     if not channels.is_empty() { return Finding { artifact: :flat, channels } }
   }
 
-  prove every channel in 0..window.size { not @shows(:flat, channel, window, waves) }
+  prove every channel in 0..window.size { not @shows(:flat, channel, window, waves, reference) }
   if @jump is some(limit) {
     channels = @checked.filter(channel => waves[channel] is some(wave) and steps_over(wave, limit))
     if not channels.is_empty() { return Finding { artifact: :jump, channels } }
@@ -131,6 +142,17 @@ pub fn Criteria.inspect(self, window: Window, waves: Trial) -> Finding? {
   }
 
   none
+}
+
+// For each channel, whether it's one of those chosen. A common average names every channel, so
+// searching the list for each of them would be slow.
+fn flags_of(chosen: [Size], channels: Size) -> List<Bool> {
+  proved require every channel in chosen { channel < channels }
+  claim result.size == channels and every channel, flag in result { flag == chosen.has(channel) }
+
+  var flags = List.filled(channels, false)
+  for channel in chosen { flags[channel] = true }
+  flags
 }
 
 // The distance from the lowest value to the highest.

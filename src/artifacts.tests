@@ -6,7 +6,6 @@ const criteria: Criteria = Criteria {
   drift: 40,
   checked: [0, 1],
   blink_channels: [1],
-  in_reference: [false, true],
 }
 
 const calm: List<Reading> = [0, 5, 0, 5]
@@ -19,8 +18,7 @@ const long_calm: List<Reading> = [0, 5, 0, 5, 0, 5]
 // With no reference, leveling makes no difference to any check.
 fn found(window: Window, by: Criteria = criteria) -> Text {
   size = window[0]?.size else panic("the first channel is kept")
-  unreferenced = Criteria { ..by, in_reference: List.filled(window.size, false) }
-  finding = unreferenced.inspect(window, trial.of(window, [], 1, size)) else return "clean"
+  finding = by.inspect(window, trial.of(window, [], 1, size), []) else return "clean"
   "{finding.artifact.name} {finding.channels}"
 }
 
@@ -61,9 +59,9 @@ test "every checked channel can drift, even with the other checks off" {
 
 test "a dead electrode can't hide behind the reference, and a healthy reference isn't flat" {
   healthy: Window = [[0, 3, 7, 4], calm]
-  expect criteria.inspect(healthy, trial.of(healthy, [1], 1, 4)) is none
+  expect criteria.inspect(healthy, trial.of(healthy, [1], 1, 4), [1]) is none
 
   loose: Window = [dead, calm]
-  expect criteria.inspect(loose, trial.of(loose, [1], 1, 4))
+  expect criteria.inspect(loose, trial.of(loose, [1], 1, 4), [1])
     == Finding { artifact: :flat, channels: [0] }
 }

@@ -27,7 +27,7 @@ pub fn judge(
   claim if result is :accepted(waves) {
     recording.window(start, size, left_out) is some(window)
       and is_trial_of(waves, window, plan.reference, plan.before)
-      and plan.criteria.is_clean(window, waves)
+      and plan.criteria.is_clean(window, waves, plan.reference)
   }
 
   // It leaves out just the channels that are excluded somewhere in its window.
@@ -82,7 +82,11 @@ pub fn judge(
   // A clean trial isn't rejected.
   claim if result is :spoiled(_) {
     recording.window(start, size, left_out) is some(window)
-      and not plan.criteria.is_clean(window, trial.of(window, plan.reference, plan.before, size))
+      and not plan.criteria.is_clean(
+        window,
+        trial.of(window, plan.reference, plan.before, size),
+        plan.reference,
+      )
   }
 
   // A rejection names the first artifact and just the channels that show it.
@@ -92,6 +96,7 @@ pub fn judge(
         finding,
         window,
         trial.of(window, plan.reference, plan.before, size),
+        plan.reference,
       )
   }
 
@@ -102,7 +107,7 @@ pub fn judge(
   }
 
   waves = trial.of(window, plan.reference, plan.before, plan.trial_size())
-  if plan.criteria.inspect(window, waves) is some(finding) {
+  if plan.criteria.inspect(window, waves, plan.reference) is some(finding) {
     :spoiled(finding)
   } else {
     :accepted(waves)

@@ -64,7 +64,6 @@ pub type Plan {
     and 2 <= criteria.flat_samples <= before + after
   claim @channels.all_distinct(name => name) and @conditions.all_distinct(each => each.name)
   claim @reference.size <= @channels.size
-  claim every channel, is_in in @criteria.in_reference { is_in == @reference.has(channel) }
   claim every condition in @conditions { @least_delay <= condition.delay }
 
   // A blink check that's on has somewhere to look, besides a lone reference, which is all zeros.
@@ -123,7 +122,6 @@ pub spec fn Setup.asks_for(self, criteria: Criteria) -> Bool {
     and is_same_limit(criteria.drift, @drift)
     and every at, name in @channels {
       criteria.checked.has(at) != @unchecked.has(name)
-        and criteria.in_reference.get(at) == some(@reference.has(name))
         and criteria.blink_channels.has(at) == @is_blink_channel(name)
     }
 }
@@ -223,7 +221,6 @@ fn Setup.criteria(self) -> Criteria fails BadSetup {
     drift: limit(@drift),
     checked,
     blink_channels,
-    in_reference: @channels.map(name => @reference.has(name)),
   }
 }
 

@@ -58,7 +58,6 @@ test "every channel is checked for everything, unless the setup says otherwise" 
     drift: 300_000,
     checked: [0, 1, 2],
     blink_channels: [0, 1, 2],
-    in_reference: [false, false, false],
   }
 
   expect Plan(Setup { ..plain, unchecked: ["n1"] }).criteria.blink_channels == [0, 2]
