@@ -221,7 +221,7 @@ fn Model.is_too_much(self, left_out: [Size]) -> Bool {
   gone = left_out.count(channel => reference.has(channel))
   if gone > 0 and gone >= reference.size - gone { return true }
 
-  @is_blind_without(left_out) and left_out.any(channel => @is_blink_channel(channel))
+  @is_blind_without(left_out)
 }
 
 fn Model.is_blind_without(self, left_out: [Size]) -> Bool {

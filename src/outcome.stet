@@ -2,7 +2,7 @@
 import ./artifacts { Finding }
 import ./exclusions { Exclusions }
 import ./flatness { has_flat_stretch }
-import ./plan { Plan }
+import ./plan { Plan, keeps_a_watcher }
 import ./recording { Recording, SoundSample }
 import ./trial { Trial, has_shape, is_trial_of, keeps }
 
@@ -43,9 +43,7 @@ pub fn judge(
     (every channel in plan.essential { keeps(waves, channel) })
       and (if plan.reference.size <= 2 { plan.reference.all(channel => keeps(waves, channel)) })
       and if plan.criteria.blink is not none {
-        any channel in plan.criteria.blink_channels {
-          keeps(waves, channel) and plan.reference != [channel]
-        }
+        plan.watchers().any(channel => keeps(waves, channel))
       }
   }
 
@@ -140,14 +138,12 @@ pub proof fn left_out_readings_change_nothing(
 }
 
 spec fn enough_remains(plan: Plan, left_out: [Bool]) -> Bool {
-  watched = plan.criteria.blink_channels
   left_out.size == plan.channels.size
     and left_out.has(false)
     and plan.essential.all(channel => not left_out[channel])
     and (plan.reference.is_empty()
       or 2 * plan.reference.count(channel => left_out[channel]) < plan.reference.size)
-    and (plan.criteria.blink is none
-      or watched.any(channel => not left_out[channel] and plan.reference != [channel]))
+    and (plan.criteria.blink is none or plan.watchers().any(channel => not left_out[channel]))
 }
 
 fn too_little_remains(plan: Plan, left_out: [Bool]) -> Bool {
@@ -155,13 +151,11 @@ fn too_little_remains(plan: Plan, left_out: [Bool]) -> Bool {
   claim result == not enough_remains(plan, left_out)
 
   lost_references = plan.reference.count(channel => left_out[channel])
-
-  // A lone reference is all zeros, so it can't stand in for another blink channel.
-  watched = plan.criteria.blink_channels
-  hides_blinks = watched.all(channel => left_out[channel] or plan.reference == [channel])
+  can_show_blinks =
+    keeps_a_watcher(plan.criteria.blink_channels, plan.reference, channel => not left_out[channel])
 
   plan.essential.any(channel => left_out[channel])
     or left_out.all(is_out => is_out)
     or (not plan.reference.is_empty() and 2 * lost_references >= plan.reference.size)
-    or (plan.criteria.blink is not none and hides_blinks)
+    or (plan.criteria.blink is not none and not can_show_blinks)
 }

@@ -66,10 +66,22 @@ pub type Plan {
   claim @reference.size <= @channels.size
   claim every condition in @conditions { @least_delay <= condition.delay }
 
-  // A blink check that's on has somewhere to look, besides a lone reference, which is all zeros.
-  claim if @criteria.blink is not none {
-    any channel in @criteria.blink_channels { @reference != [channel] }
-  }
+  // A blink check that's on has somewhere to look.
+  claim if @criteria.blink is not none { not @watchers().is_empty() }
+
+// A watcher is a blink channel that can show a blink. That rules out a lone reference, which is all
+// zeros once it's subtracted from itself.
+pub spec fn Plan.watchers(self) -> [Size] {
+  @criteria.blink_channels.filter(channel => @reference != [channel])
+}
+
+pub fn keeps_a_watcher(
+  blink_channels: [Size],
+  reference: [Size],
+  is_kept: fn(Size) -> Bool,
+) -> Bool {
+  blink_channels.any(channel => is_kept(channel) and reference != [channel])
+}
 
 pub data BadSetup { problem: Text }
 
@@ -90,7 +102,7 @@ pub spec fn Setup.is_within_quotas(self) -> Bool {
 pub spec fn Setup.has_valid_checks(self) -> Bool {
   is_choice_of(@unchecked, @channels)
     and (if @flat_samples is some(sent) { sent is some(count) and 2 <= count <= @before + @after })
-    and (@blink is none or @channels.any(name => @is_blink_channel(name) and @reference != [name]))
+    and (@blink is none or @channels.any(name => @is_watcher(name)))
     and if @blink_channels is some(names) {
       is_choice_of(names, @channels) and every name in names { not @unchecked.has(name) }
     }
@@ -101,6 +113,11 @@ pub spec fn Setup.is_blink_channel(self, name: Name) -> Bool {
     some(names) => names.has(name)
     none => not @unchecked.has(name)
   }
+}
+
+// A setup gives its watchers by name, where a plan has their positions.
+pub spec fn Setup.is_watcher(self, name: Name) -> Bool {
+  @is_blink_channel(name) and @reference != [name]
 }
 
 pub spec fn Setup.is_valid(self) -> Bool {
@@ -184,7 +201,7 @@ pub fn Plan.new(setup: Setup) -> Plan fails BadSetup {
   reference = positions(channels, setup.reference, "reference")
   proof pigeonhole_in_range(reference, channel => channel, 0, channels.size)
   essential = positions(channels, setup.essential, "essential")
-  criteria = setup.criteria()
+  criteria = setup.criteria(reference)
   for name, _ in setup.delays {
     if not setup.conditions.has(name) { refuse("delays names {name}, which isn't a condition") }
   }
@@ -193,20 +210,27 @@ pub fn Plan.new(setup: Setup) -> Plan fails BadSetup {
   Plan { channels, reference, essential, before, after, retain, conditions, least_delay, criteria }
 }
 
-fn Setup.criteria(self) -> Criteria fails BadSetup {
+fn Setup.criteria(self, reference: [Size]) -> Criteria fails BadSetup {
   proved require @channels.all_distinct(name => name)
+  proved require are_positions_of(reference, @reference, @channels)
   claim succeeds == @has_valid_checks()
   claim if succeeds { @asks_for(result) and result.fits(@channels.size) }
 
   unchecked = positions(@channels, @unchecked, "unchecked")
   checked = List.filled_by(@channels.size, at => Size(at)).filter(at => not unchecked.has(at))
+
+  // They're sorted because a rejection lists its channels in the order of `channels`.
   blink_channels = match @blink_channels {
     some(names) => positions(@channels, names, "blink_channels").sorted()
     none => checked
   }
 
   if blink_channels.any(at => unchecked.has(at)) { refuse("a blink channel can't be unchecked") }
-  if @blink is not none and blink_channels.all(at => @reference == [@channels[at]]) {
+
+  prove every at, name in @channels { (reference == [at]) == (@reference == [name]) }
+  prove every at, name in @channels { blink_channels.has(at) == @is_blink_channel(name) }
+  prove every at in blink_channels { @is_watcher(@channels[at]) == (reference != [at]) }
+  if @blink is not none and not keeps_a_watcher(blink_channels, reference, _ => true) {
     refuse(
       "there must be a blink channel that isn't a lone reference. "
         + "Setting blink to null turns the check off"
@@ -234,13 +258,15 @@ fn stretch_size(flat_samples: Int??, trial_size: Size) -> Size fails BadSetup {
 
 fn limit(microvolts: SentLimit?) -> Size? { Size(volts.to_nanovolts(try microvolts)) }
 
+spec fn are_positions_of(found: [Size], names: [Name], channels: [Name]) -> Bool {
+  found.size == names.size
+    and every at, channel in found { channel < channels.size and channels[channel] == names[at] }
+}
+
 // Finds the channels that a field of the setup names.
 fn positions(channels: [Name], names: [Name], field: Str) -> List<Size> fails BadSetup {
   claim succeeds == is_choice_of(names, channels)
-  claim if succeeds {
-    result.size == names.size
-      and every at, channel in result { channel < channels.size and channels[channel] == names[at] }
-  }
+  claim if succeeds { are_positions_of(result, names, channels) }
 
   if Set.of(names).size < names.size { refuse("{field} names a channel twice") }
   names.map(name => channels.find(name) else refuse("{field} names {name}, which isn't a channel"))
