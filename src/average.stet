@@ -8,17 +8,19 @@ import ./volts { mean, nearest }
 pub type Average {
   pub readonly channels: Size,
   pub readonly size: Size,
-  pub readonly count: Size = 0,
-  pub readonly counts: List<Size>,  // how many of the trials kept each channel
+  pub readonly trial_count: Size = 0,
+  pub readonly times_kept: List<Size>,  // how many of the trials kept each channel
   pub readonly trials: ProofOnly<List<Trial>> = proof_only([]),
   sums: List<List<Int>>,
 }
-  claim @count == @trials.size <= max_markers
-  claim @sums.size == @channels and @counts.size == @channels
-  claim every channel, count in @counts { count == keeping(@trials, channel).size <= @count }
+  claim @trial_count == @trials.size <= max_markers
+  claim @sums.size == @channels and @times_kept.size == @channels
+  claim every channel, count in @times_kept {
+    count == keeping(@trials, channel).size <= @trial_count
+  }
   claim every channel, sums in @sums {
     sums.size == @size and every at, sum in sums {
-      sum == total(@trials, channel, at) and sum.abs() <= @counts[channel] * max_level
+      sum == total(@trials, channel, at) and sum.abs() <= @times_kept[channel] * max_level
     }
   }
 
@@ -33,14 +35,14 @@ spec fn total(trials: [Trial], channel: Int, at: Int) -> Int {
 }
 
 pub fn Average.new(channels: Size, size: Size) -> Average {
-  claim result.channels == channels and result.size == size and result.count == 0
+  claim result.channels == channels and result.size == size and result.trial_count == 0
 
   sums = List.filled(channels, List.filled(size, 0))
-  Average { channels, size, counts: List.filled(channels, 0), sums }
+  Average { channels, size, times_kept: List.filled(channels, 0), sums }
 }
 
 pub fn Average.add(edit self, waves: Trial) {
-  proved require has_shape(waves, @channels, @size) and @count < max_markers
+  proved require has_shape(waves, @channels, @size) and @trial_count < max_markers
   claim never panics
   claim @trials == old @trials + [waves]
   claim @channels == old @channels and @size == old @size
@@ -50,11 +52,11 @@ pub fn Average.add(edit self, waves: Trial) {
     List.filled_by(@size, at => @sums[channel][at] + wave[at])
   })
 
-  @counts = List.filled_by(@channels, channel => {
-    @counts[channel] + if waves[channel] is none { 0 } else { 1 }
+  @times_kept = List.filled_by(@channels, channel => {
+    @times_kept[channel] + if waves[channel] is none { 0 } else { 1 }
   })
 
-  @count += 1
+  @trial_count += 1
   @trials = proof_only(@trials + [waves])
 }
 
@@ -74,7 +76,7 @@ pub fn Average.waves(self) -> List<Wave?> {
   }
 
   List.filled_by(@channels, channel => {
-    count = @counts[channel]
+    count = @times_kept[channel]
     if count == 0 { none } else { @sums[channel].map(sum => mean(sum, count)) }
   })
 }
@@ -95,5 +97,5 @@ pub spec fn Average.is_counted_by(self, reported: List<Size>?) -> Bool {
 pub fn Average.counts_if_short(self) -> List<Size>? {
   claim @is_counted_by(result)
 
-  if @counts.all(count => count == @count) { none } else { @counts }
+  if @times_kept.all(count => count == @trial_count) { none } else { @times_kept }
 }

@@ -19,7 +19,7 @@ test "each channel is averaged over the trials that kept it" {
   average.add([[2], [10], none])
   average.add([[9], [15], none])
   expect average.waves() == [[4], [13], none]
-  expect average.count == 3 and average.counts == [3, 2, 0]
+  expect average.trial_count == 3 and average.times_kept == [3, 2, 0]
 }
 
 test "the counts are reported once any channel has fewer than all the trials" {

@@ -1,4 +1,5 @@
 // The messages of the protocol. Each is a JSON object on a line of its own, named by its "type".
+// A record whose name begins with Sent is the form on the wire of one that the server works with.
 import json { Json }
 import ./average { keeping }
 import ./plan { Name, Plan, Setup }
@@ -12,26 +13,26 @@ pub const max_line_size = 1 << 20
 pub type Request =
   | setup(Setup)
   | samples(Samples)
-  | marker(Marker)
-  | exclude(Change)
-  | restore(Change)
+  | marker(SentMarker)
+  | exclude(SentChange)
+  | restore(SentChange)
   | status
   | end
 
 pub Request is Json { tag = :member("type") }
 
 pub data Samples { first: SampleNumber, rows: List<List<SentReading>> }
-pub data Marker { sample: SampleNumber, condition: Name }
-pub data Change { channel: Name, from: SampleNumber }
+pub data SentMarker { sample: SampleNumber, condition: Name }
+pub data SentChange { channel: Name, from: SampleNumber }
 
 pub type Reply =
   | ready(Ready)
-  | trial(Trial)
-  | average(Average)
+  | trial(SentTrial)
+  | average(SentAverage)
   | rejected(Rejected)
-  | missed(Marker)
-  | excluded(Change)
-  | restored(Change)
+  | missed(SentMarker)
+  | excluded(SentChange)
+  | restored(SentChange)
   | enough
   | status(Status)
   | summary(Status)
@@ -40,9 +41,9 @@ pub type Reply =
 pub Reply is Json { tag = :member("type") }
 
 pub data Ready { trial_size: Size }
-pub data Trial { sample: SampleNumber, condition: Name, values: List<List<Microvolts>?> }
+pub data SentTrial { sample: SampleNumber, condition: Name, values: List<List<Microvolts>?> }
 
-pub data Average {
+pub data SentAverage {
   condition: Name,
   trials: Size,
   counts: List<Size>?,
@@ -125,7 +126,7 @@ pub fn answer(plan: Plan, answer: Answer) -> Reply {
   sample = answer.marker.sample
   condition = plan.conditions[answer.marker.condition].name
   match answer.outcome {
-    :accepted(trial) => :trial(Trial { sample, condition, values: in_microvolts(trial) })
+    :accepted(trial) => :trial(SentTrial { sample, condition, values: in_microvolts(trial) })
     :spoiled(finding) => {
       channels = finding.channels.map(channel => plan.channels[channel])
       :rejected(Rejected { sample, condition, reason: finding.artifact.name, channels })
@@ -159,9 +160,9 @@ pub fn average(session: Session, condition: Size) -> Reply {
   claim result.gives_average(session, condition)
 
   running = session.averages[condition]
-  :average(Average {
+  :average(SentAverage {
     condition: session.plan.conditions[condition].name,
-    trials: running.count,
+    trials: running.trial_count,
     counts: running.counts_if_short(),
     values: in_microvolts(running.waves()),
   })
@@ -210,7 +211,7 @@ pub fn status(session: Session) -> Status {
 
     conditions[condition.name] = Counts {
       wanted: condition.wanted,
-      accepted: session.averages[at].count,
+      accepted: session.averages[at].trial_count,
       rejected: session.losses[at].rejected,
       missed: session.losses[at].missed,
       counts: session.averages[at].counts_if_short(),

@@ -5,7 +5,7 @@ fn is_refused(line: [u8]) -> Bool {
 
 test "lines are read as Python's json.dumps writes them" {
   expect parse(`{"sample": 2048, "condition": "se\u00f1al", "type": "marker"}`)
-    is :marker(Marker { sample: 2048, condition: "señal" })
+    is :marker(SentMarker { sample: 2048, condition: "señal" })
 
   line = `{"type": "samples", "first": 7, "rows": [[-0.0, 6.25e-05, 903.1415926535897, -1e-400]]}`
   expect parse(line) is :samples(samples) and samples.in_nanovolts() == [[0, 0, 903_142, 0]]
@@ -22,6 +22,6 @@ test "no reading or sample number is guessed at" {
 }
 
 test "a name can't break a reply into two lines" {
-  expect Reply.missed(Marker { sample: 1, condition: "a\"\r\nñ" }).line()
+  expect Reply.missed(SentMarker { sample: 1, condition: "a\"\r\nñ" }).line()
     == `{"type":"missed","sample":1,"condition":"a\"\r\nñ"}` + "\n"
 }

@@ -100,13 +100,13 @@ pub type Session {
 
   // Each condition's counts are of its own verdicts, and leave out none of its markers.
   claim every condition in 0..@plan.conditions.size {
-    @averages[condition].count == tally(@verdicts, condition, :accepted)
+    @averages[condition].trial_count == tally(@verdicts, condition, :accepted)
       and @losses[condition].rejected == tally(@verdicts, condition, :rejected)
       and @losses[condition].missed == tally(@verdicts, condition, :missed)
   }
   claim every condition in 0..@plan.conditions.size {
     @seen.count(marker => marker.condition == condition)
-      == @averages[condition].count
+      == @averages[condition].trial_count
         + @losses[condition].rejected
         + @losses[condition].missed
         + @waiting.count(marker => marker.condition == condition)
@@ -159,7 +159,7 @@ pub fn Session.new(take plan: Plan) -> Session {
     and result.waiting.is_empty()
     and result.recording.next == 0
   claim result.seen.is_empty() and result.verdicts.is_empty() and not result.has_ended
-  claim every average in result.averages { average.count == 0 }
+  claim every average in result.averages { average.trial_count == 0 }
   claim not result.has_enough() and result.exclusions.is_empty()
 
   recording = Recording(plan.channels.size, plan.retain)
@@ -322,14 +322,14 @@ pub fn Session.has_answer(self) -> Bool {
 }
 
 pub spec fn Session.has_average(self, condition: Int) -> Bool {
-  @averages.get(condition) is some(average) and average.count >= 1
+  @averages.get(condition) is some(average) and average.trial_count >= 1
 }
 
 pub fn Session.has_enough(self) -> Bool {
   claim result
     == every at, condition in @plan.conditions { @averages[at].trials.size >= condition.wanted }
 
-  every at, condition in @plan.conditions { @averages[at].count >= condition.wanted }
+  every at, condition in @plan.conditions { @averages[at].trial_count >= condition.wanted }
 }
 
 // Answers the earliest marker that's due, if there is one. An earlier one with a longer delay may

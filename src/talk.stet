@@ -4,7 +4,9 @@ import tasks
 import server/listener { Connection }
 import ./exclusions
 import ./plan { Plan }
-import ./protocol { Change, Marker, Ready, Request, Samples, is_in_nanovolts, max_line_size }
+import ./protocol {
+  SentChange, SentMarker, Ready, Request, Samples, is_in_nanovolts, max_line_size,
+}
 import ./recording { Recording }
 import ./session { Answer, Session, Verdict, fate_of }
 import ./transcript { Transcript, adds_an_error, enoughs_in, verdicts_in }
@@ -245,7 +247,7 @@ fn add_marker(
   edit connection: Connection,
   edit sent: Transcript,
   edit session: Session,
-  marker: Marker,
+  marker: SentMarker,
 ) {
   proved require is_caught_up(sent, session)
   claim if succeeds { is_caught_up(sent, session) }
@@ -275,7 +277,7 @@ fn change_channel(
   edit connection: Connection,
   edit sent: Transcript,
   edit session: Session,
-  change: Change,
+  change: SentChange,
   is_excluded: Bool,
 ) {
   proved require is_caught_up(sent, session)
