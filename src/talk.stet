@@ -9,6 +9,7 @@ import ./protocol {
 }
 import ./recording { Recording }
 import ./session { Answer, Session, Verdict, fate_of }
+import ./shutdown
 import ./transcript { Transcript, adds_an_error, enoughs_in, verdicts_in }
 import ./volts { SentReading }
 
@@ -21,7 +22,7 @@ const session_memory = 320 << 20
 
 pub fn options() -> listener.Options {
   as_many_as_fit = listener.Options {
-    shutdown_timeout: transcript.shutdown_grace + 2s,
+    shutdown_timeout: shutdown.timeout,
     read_timeout: 60s,
     files_per_connection: 0,
     memory_per_connection: session_memory,
@@ -326,10 +327,7 @@ fn send_answers(edit connection: Connection, edit sent: Transcript, edit session
     invariant sent.agrees_with(session)
 
     send_answer(edit connection, edit sent, session, answer)
-    if not tasks.yield_now() {
-      connection.mark_idle()
-      fail listener.EndReason.draining
-    }
+    shutdown.yield_or_end_session(edit connection)
   }
 }
 

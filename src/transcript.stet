@@ -1,17 +1,15 @@
-// The one way to send a reply. Only proofs see the list of what was sent.
+// The one way to send a reply, and so the place where a shutdown stops them. Only proofs see the
+// list of what was sent.
 import server/listener { Connection }
 import ./plan { Name, Plan }
 import ./protocol { Reply }
 import ./recording { SampleNumber }
 import ./session { Fate, Marker, Session, Verdict }
-
-// How long replies go on during a shutdown. The listener resets a connection that's still sending
-// at its deadline, so this has to leave it time for one more trial, its average and the goodbye.
-pub const shutdown_grace = 2s
+import ./shutdown { Grace }
 
 pub unique type Transcript {
   pub readonly replies: ProofOnly<List<Reply>> = proof_only([]),
-  stop_at: MonotonicTime? = none,  // set by the first reply of a shutdown
+  grace: Grace = Grace(),
 }
 
 pub fn Transcript.new() -> Transcript {
@@ -30,22 +28,12 @@ pub fn Transcript.send(edit self, edit connection: Connection, reply: Reply) {
   }
 
   // A reply that completes earlier ones is always sent.
-  if @is_out_of_time() and reply is not (:average(_) | :enough | :summary(_)) {
-    connection.mark_idle()
-    fail listener.EndReason.draining
+  if @grace.has_run_out() and reply is not (:average(_) | :enough | :summary(_)) {
+    shutdown.end_session(edit connection)
   }
 
   connection.send(reply.line())
   @replies = proof_only(@replies + [reply])
-}
-
-fn Transcript.is_out_of_time(edit self) -> Bool {
-  claim identical(@replies, old @replies)
-
-  if not listener.is_draining() { return false }
-  stop_at = @stop_at else (Clock.monotonic() + shutdown_grace)
-  @stop_at = stop_at
-  Clock.monotonic() >= stop_at
 }
 
 pub fn Transcript.refuse(edit self, edit connection: Connection, message: Str) {
