@@ -1,6 +1,4 @@
 // Handles one connection: it reads each request, and sends the replies.
-import net
-import tasks
 import server/listener { Connection }
 import ./exclusions
 import ./plan { Plan }
@@ -15,24 +13,6 @@ import ./volts { SentReading }
 
 // A volunteer may rest between blocks of tones, and closing the connection would lose the averages.
 const longest_pause = 1h
-
-// A session that fills every quota at once needs about 270 MB. The listener admits only as many
-// sessions as could all do so.
-const session_memory = 320 << 20
-
-pub fn options() -> listener.Options {
-  as_many_as_fit = listener.Options {
-    shutdown_timeout: shutdown.timeout,
-    read_timeout: 60s,
-    files_per_connection: 0,
-    memory_per_connection: session_memory,
-    limits: tasks.Limits { cpu: :per_slice(10s), memory: 2 * session_memory },
-    behind_proxy: true,  // so that a caller's address has no bearing on whether it gets a place
-  }
-
-  // Unless it's given the number, the listener may add a place for a new address.
-  listener.Options { ..as_many_as_fit, max_connections: as_many_as_fit.effective_max_connections() }
-}
 
 pub fn handle_connection(edit connection: Connection) {
   claim never uses network.io except [Transcript.send, Connection.read_line, Connection.skip_line]
@@ -402,16 +382,4 @@ fn read_request(edit connection: Connection, edit sent: Transcript) -> Request? 
     sent.refuse(edit connection, e.message)
     none
   }
-}
-
-// The listener calls this whenever a connection ends, unless handle_connection returned normally.
-pub fn send_goodbye(socket: net.Conn, reason: listener.EndReason) {
-  message = match reason {
-    :full => "the server is full"
-    :draining => "the server is shutting down"
-    :idle => "the connection was silent for too long"
-    :too_long | :stopped(_) | :closed | :aborted => return
-  }
-
-  _ = Net.write(socket, protocol.error(message).line())
 }

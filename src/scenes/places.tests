@@ -2,6 +2,7 @@
 import json
 import server/listener
 import server/scenarios { wait, write_bytes }
+import ../listening
 import ../talk
 import ./recorder {
   Setup, as_text, ask_next_sample, end, error, last_words, marker, samples, send, send_text, set_up,
@@ -13,10 +14,10 @@ fn serve_one_place() -> u8 {
   has_listened = listener.serve(
     "127.0.0.1",
     8090,
-    listener.Options { ..talk.options(), max_connections: 1 },
+    listener.Options { ..listening.options(), max_connections: 1 },
     _ => {},
     connection => talk.handle_connection(edit connection),
-    talk.send_goodbye,
+    listening.send_goodbye,
   )
   if has_listened { 0 } else { 1 }
 }
