@@ -1,15 +1,14 @@
-// Handles one connection: it reads each request, and sends the replies.
+// One connection's loop: it starts a session from the setup, and gives each later request to its
+// handler.
 import server/listener { Connection }
-import ./exclusions
-import ./plan { Plan }
-import ./protocol {
-  SentChange, SentMarker, Ready, Request, Samples, is_in_nanovolts, max_line_size,
+import ./handlers {
+  add_marker, add_samples, change_channel, is_caught_up, send_answers, send_status,
 }
-import ./recording { Recording }
-import ./session { Answer, Session, Verdict, fate_of }
-import ./shutdown
-import ./transcript { Transcript, adds_an_error, enoughs_in, verdicts_in }
-import ./volts { SentReading }
+import ./plan { Plan }
+import ./protocol { Ready }
+import ./requests { read_request }
+import ./session { Marker, Session }
+import ./transcript { Transcript, verdicts_in }
 
 // A volunteer may rest between blocks of tones, and closing the connection would lose the averages.
 const longest_pause = 1h
@@ -59,11 +58,6 @@ pub fn handle_connection(edit connection: Connection) {
 
   var session = Session(plan)
   run_session(edit connection, edit sent, edit session)
-}
-
-// Nothing is owed to the recorder until it sends more.
-spec fn is_caught_up(sent: Transcript, session: Session) -> Bool {
-  sent.agrees_with(session) and not session.has_answer()
 }
 
 fn run_session(edit connection: Connection, edit sent: Transcript, edit session: Session) {
@@ -125,7 +119,7 @@ fn run_session(edit connection: Connection, edit sent: Transcript, edit session:
 
   // Each marker that was taken gets exactly one answer, and no other marker gets any.
   claim if succeeds {
-    every marker: session.Marker {
+    every marker: Marker {
       verdicts_in(sent.replies, session.plan).count(verdict => verdict.marker == marker)
         == if session.seen.has(marker) { 1 } else { 0 }
     }
@@ -156,230 +150,4 @@ fn run_session(edit connection: Connection, edit sent: Transcript, edit session:
   session.end()
   send_answers(edit connection, edit sent, edit session)
   sent.send(edit connection, :summary(protocol.status(session)))
-}
-
-fn send_status(edit connection: Connection, edit sent: Transcript, session: Session) {
-  proved require sent.agrees_with(session)
-  claim if succeeds {
-    sent.agrees_with(session)
-      and sent.replies.last() is some(:status(status))
-      and status.describes(session)
-  }
-
-  sent.send(edit connection, :status(protocol.status(session)))
-}
-
-// The rows are numbered from `first` on, and every other sample is as it was.
-spec fn has_added(
-  now: Recording,
-  earlier: Recording,
-  first: Int,
-  rows: [List<SentReading>],
-) -> Bool {
-  now.next == (if rows.is_empty() { earlier.next } else { first + rows.size })
-    and every number: Int {
-      if first <= number < first + rows.size {
-        now.history.get(number) is some(row) and is_in_nanovolts(row, rows[number - first])
-      } else {
-        now.history.get(number) == earlier.history.get(number)
-      }
-    }
-}
-
-fn add_samples(
-  edit connection: Connection,
-  edit sent: Transcript,
-  edit session: Session,
-  samples: Samples,
-) {
-  proved require is_caught_up(sent, session)
-  claim if succeeds { is_caught_up(sent, session) }
-  claim identical(session.plan, old session.plan) and session.has_ended == old session.has_ended
-  claim identical(session.seen, old session.seen)
-  claim identical(session.exclusions, old session.exclusions)
-
-  // A good block is taken whole and without complaint, and a bad one changes nothing.
-  claim if succeeds {
-    if (old session).is_good_block(samples.first, samples.rows) {
-      has_added(session.recording, old session.recording, samples.first, samples.rows)
-        and Transcript.refuse never called
-    } else {
-      identical(session, old session) and adds_an_error(old sent.replies, sent.replies)
-    }
-  }
-
-  rows = samples.in_nanovolts()
-  session.check_block(samples.first, rows) catch refusal {
-    return sent.refuse(edit connection, "{refusal}")
-  }
-
-  // A block may be longer than what's retained, so each trial is cut as soon as it's complete.
-  for at, row in take rows {
-    // No answer is due when a row is added, so the row can't push out a sample that one needs.
-    invariant is_caught_up(sent, session)
-    invariant has_added(session.recording, old session.recording, samples.first, samples.rows[..at])
-
-    session.add_sample(samples.first + at, row)
-    send_answers(edit connection, edit sent, edit session)
-  }
-}
-
-fn add_marker(
-  edit connection: Connection,
-  edit sent: Transcript,
-  edit session: Session,
-  marker: SentMarker,
-) {
-  proved require is_caught_up(sent, session)
-  claim if succeeds { is_caught_up(sent, session) }
-  claim identical(session.plan, old session.plan) and session.has_ended == old session.has_ended
-  claim identical(session.recording, old session.recording)
-  claim identical(session.exclusions, old session.exclusions)
-
-  // A good marker is taken without complaint, and a bad one changes nothing.
-  claim if succeeds {
-    match (old session).marker_to_take(marker.sample, marker.condition) {
-      some(taken) => session.has_taken(taken, old session) and Transcript.refuse never called
-      none => identical(session, old session) and adds_an_error(old sent.replies, sent.replies)
-    }
-  }
-
-  arrival = session.add_marker(marker.sample, marker.condition) catch refusal {
-    return sent.refuse(edit connection, "{refusal}")
-  }
-
-  match arrival {
-    :in_time => send_answers(edit connection, edit sent, edit session)
-    :too_late => sent.send(edit connection, :missed(marker))
-  }
-}
-
-fn change_channel(
-  edit connection: Connection,
-  edit sent: Transcript,
-  edit session: Session,
-  change: SentChange,
-  is_excluded: Bool,
-) {
-  proved require is_caught_up(sent, session)
-  claim if succeeds { is_caught_up(sent, session) }
-  claim identical(session.plan, old session.plan) and session.has_ended == old session.has_ended
-  claim identical(session.recording, old session.recording)
-  claim identical(session.seen, old session.seen)
-
-  // Answers that were given stand, and so does their part in the averages.
-  claim identical(session.verdicts, old session.verdicts)
-  claim identical(session.averages, old session.averages)
-
-  // A good change is made and confirmed, and a bad one changes nothing.
-  claim if succeeds {
-    match (old session).channel_to_change(change.channel) {
-      some(channel) => {
-        made = exclusions.Change { channel, from: change.from, is_excluded }
-        reply: protocol.Reply = if is_excluded { :excluded(change) } else { :restored(change) }
-        session.exclusions.is_after(made, old session.exclusions)
-          and identical(sent.replies, old sent.replies + [reply])
-      }
-      none => identical(session, old session) and adds_an_error(old sent.replies, sent.replies)
-    }
-  }
-
-  session.change_channel(change.channel, change.from, is_excluded) catch refusal {
-    return sent.refuse(edit connection, "{refusal}")
-  }
-
-  sent.send(edit connection, if is_excluded { :excluded(change) } else { :restored(change) })
-}
-
-// Cuts and sends one trial at a time, since thousands of large ones may be due at once.
-fn send_answers(edit connection: Connection, edit sent: Transcript, edit session: Session) {
-  proved require sent.agrees_with(session)
-  claim if succeeds { is_caught_up(sent, session) }
-  claim identical(session.plan, old session.plan)
-    and identical(session.recording, old session.recording)
-  claim identical(session.seen, old session.seen) and session.has_ended == old session.has_ended
-  claim identical(session.exclusions, old session.exclusions)
-  claim before send_answer(_, _, _, answer) {
-    last Session.next_answer returned some(taken) and taken == answer
-  }
-
-  while session.next_answer() is some(answer) {
-    invariant sent.agrees_with(session)
-
-    send_answer(edit connection, edit sent, session, answer)
-    shutdown.yield_or_end_session(edit connection)
-  }
-}
-
-fn send_answer(
-  edit connection: Connection,
-  edit sent: Transcript,
-  session: Session,
-  answer: Answer,
-) {
-  proved require answer.fits(session.plan)
-  proved require if answer.outcome is :accepted(_) { session.has_average(answer.marker.condition) }
-
-  // It sends the answer, then the new average if there is one, and then any `enough`.
-  claim if succeeds {
-    first = (old sent.replies).size
-    is_accepted = answer.outcome is :accepted(_)
-    sent.replies.size == first + 1 + [is_accepted, answer.makes_enough].count_of(true)
-      and sent.replies[first].gives(answer, session.plan)
-      and (if is_accepted {
-        sent.replies[first + 1].gives_average(session, answer.marker.condition)
-      })
-      and (if answer.makes_enough { sent.replies.last() is some(:enough) })
-  }
-
-  claim if succeeds {
-    verdict = Verdict { marker: answer.marker, fate: fate_of(answer.outcome) }
-    verdicts_in(sent.replies, session.plan)
-      == verdicts_in(old sent.replies, session.plan) + [verdict]
-  }
-
-  claim if succeeds {
-    enoughs_in(sent.replies)
-      == enoughs_in(old sent.replies) + if answer.makes_enough { 1 } else { 0 }
-  }
-
-  sent.send(edit connection, protocol.answer(session.plan, answer))
-  if answer.outcome is :accepted(_) {
-    sent.send(edit connection, protocol.average(session, answer.marker.condition))
-  }
-
-  if answer.makes_enough { sent.send(edit connection, :enough) }
-}
-
-// Returns none if the next line isn't a request, after telling the client why.
-fn read_request(edit connection: Connection, edit sent: Transcript) -> Request? {
-  claim if succeeds {
-    if result is none {
-      adds_an_error(old sent.replies, sent.replies)
-    } else {
-      identical(sent.replies, old sent.replies)
-    }
-  }
-
-  claim Connection.read_line.calls.size <= 1 and Connection.skip_line.calls.size <= 1
-  claim before Connection.skip_line(_) { Connection.read_line failed :too_long }
-  claim before protocol.parse(parsed) { last Connection.read_line returned line and line == parsed }
-  claim if succeeds {
-    match result {
-      some(request) => last protocol.parse returned parsed and identical(parsed, request)
-      none => protocol.parse failed _ or Connection.read_line failed :too_long
-    }
-  }
-
-  connection.mark_idle()  // A shutdown doesn't wait for a connection that is between requests.
-  line = connection.read_line(max_line_size) catch :too_long {
-    sent.refuse(edit connection, "a line may have at most {max_line_size} bytes")
-    connection.skip_line()
-    return none
-  }
-
-  protocol.parse(line) catch e {
-    sent.refuse(edit connection, e.message)
-    none
-  }
 }
