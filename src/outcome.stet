@@ -3,7 +3,7 @@ import ./artifacts { Finding }
 import ./exclusions { Exclusions }
 import ./flatness { has_flat_stretch }
 import ./plan { Plan, keeps_a_watcher }
-import ./recording { Recording, SoundSample }
+import ./recording { Recording, WindowStart }
 import ./trial { Trial, has_shape, is_trial_of, keeps }
 
 pub type Outcome = accepted(Trial) | spoiled(Finding) | excluded(channels: List<Size>) | incomplete
@@ -12,17 +12,16 @@ pub fn judge(
   plan: Plan,
   recording: Recording,
   exclusions: Exclusions,
-  sound: SoundSample,
+  start: WindowStart,
 ) -> Outcome {
   require recording.channels == plan.channels.size
   proved require exclusions.channels() == plan.channels.size
-  spec start = sound - plan.before
   spec size = plan.before + plan.after
   spec left_out = exclusions.left_out(start, start + size)
   claim never panics
   claim (result is :incomplete) == not recording.has_all(start, size)
 
-  // An accepted trial has the agreed size, and is made from the samples around its sound.
+  // An accepted trial has the agreed size, and is made from the samples of its window.
   claim if result is :accepted(waves) { has_shape(waves, plan.channels.size, size) }
   claim if result is :accepted(waves) {
     recording.window(start, size, left_out) is some(window)
@@ -98,8 +97,8 @@ pub fn judge(
       )
   }
 
-  is_out = exclusions.left_out(sound - plan.before, sound + plan.after)
-  window = recording.window(sound - plan.before, plan.trial_size(), is_out) else return :incomplete
+  is_out = exclusions.left_out(start, start + plan.trial_size())
+  window = recording.window(start, plan.trial_size(), is_out) else return :incomplete
   if too_little_remains(plan, is_out) {
     return :excluded(List.filled_by(is_out.size, at => Size(at)).filter(at => is_out[at]))
   }
@@ -119,10 +118,9 @@ pub proof fn left_out_readings_change_nothing(
   one: Recording,
   other: Recording,
   exclusions: Exclusions,
-  sound: SoundSample,
+  start: WindowStart,
 ) {
-  spec start = sound - plan.before
-  spec end = sound + plan.after
+  spec end = start + plan.before + plan.after
 
   require one.channels == other.channels == exclusions.channels() == plan.channels.size
   require one.has_all(start, end - start) == other.has_all(start, end - start)
@@ -134,7 +132,7 @@ pub proof fn left_out_readings_change_nothing(
     }
   }
 
-  claim judge(plan, one, exclusions, sound) == judge(plan, other, exclusions, sound)
+  claim judge(plan, one, exclusions, start) == judge(plan, other, exclusions, start)
 }
 
 spec fn enough_remains(plan: Plan, left_out: [Bool]) -> Bool {

@@ -27,7 +27,7 @@ fn judged(setup: Setup, excluded: [Name], rises: List<Reading> = [1000, 2000, 30
     aside.apply(Change { channel, from: 0, is_excluded: excluded.has(name) })
   }
 
-  judge(agreed, samples, aside, 1)
+  judge(agreed, samples, aside, start: 0)
 }
 
 fn catches_blink_on(blinking: Name, setup: Setup) -> Bool {

@@ -1,14 +1,15 @@
 // The latest samples of a stream. Samples are numbered by the recorder, which skips the numbers of
 // any that it lost.
-import ./plan { max_delay }
+import ./plan { max_delay, max_retained_samples }
 import ./volts { Reading }
 
 // Every JSON reader can hold such a number exactly.
 pub const max_sample_number = 999_999_999_999_999
 pub type SampleNumber = Int where 0 <= it <= max_sample_number
 
-// A marker's sample plus its delay, which may put it outside the numbers that a sample can have.
-pub type SoundSample = Int where -max_delay <= it <= max_sample_number + max_delay
+// Where a marker's window starts, which may be outside the numbers that a sample can have.
+pub type WindowStart = Int
+  where -max_delay - max_retained_samples <= it <= max_sample_number + max_delay
 
 // Every channel's reading at one sample.
 pub type Row = List<Reading>

@@ -1,23 +1,12 @@
 // One recording session, and its rules. Nothing here waits or does any input or output.
 import ./average { Average }
 import ./exclusions { Change, Exclusions, max_changes }
+import ./marker { Marker }
 import ./outcome { Outcome, judge }
 import ./plan { Plan, max_markers }
-import ./recording { Recording, Row, SampleNumber, SoundSample, max_sample_number }
+import ./recording { Recording, Row, SampleNumber, max_sample_number }
 
 pub const max_waiting = 10_000
-
-// `sample` is as the recorder sent it, and `condition` is a position in the plan's conditions.
-pub data Marker { sample: SampleNumber, condition: Size }
-
-fn Marker.sound(self, plan: Plan) -> SoundSample { @sample + plan.conditions[@condition].delay }
-
-// A marker's window is the samples from `start` up to `end`.
-pub spec fn Marker.start(self, plan: Plan) -> Int {
-  @sample + (plan.conditions.get(@condition)?.delay else 0) - plan.before
-}
-
-pub spec fn Marker.end(self, plan: Plan) -> Int { @start(plan) + plan.before + plan.after }
 
 spec fn is_in_order(markers: [Marker]) -> Bool {
   every later in 0..markers.size {
@@ -25,23 +14,22 @@ spec fn is_in_order(markers: [Marker]) -> Bool {
   }
 }
 
-// Whether `first` is the earliest of the markers' sounds, or is none and there are no markers.
-spec fn is_first_sound(first: SoundSample?, markers: [Marker], plan: Plan) -> Bool {
-  sound = first else return markers.is_empty()
-  markers.any(marker => marker.start(plan) + plan.before == sound)
-    and markers.all(marker => marker.start(plan) + plan.before >= sound)
+// Whether `first` is the earliest end of the markers' windows, or is none and there are no markers.
+spec fn is_first_end(first: Int?, markers: [Marker], plan: Plan) -> Bool {
+  end = first else return markers.is_empty()
+  markers.any(marker => marker.end(plan) == end) and markers.all(marker => marker.end(plan) >= end)
 }
 
-fn first_sound(markers: [Marker], plan: Plan) -> SoundSample? {
+fn first_end_of(markers: [Marker], plan: Plan) -> Int? {
   proved require is_in_order(markers)
   proved require every marker in markers { marker.condition < plan.conditions.size }
-  claim is_first_sound(result, markers, plan)
+  claim is_first_end(result, markers, plan)
 
-  var first = (try markers.first()).sound(plan)
+  var first = (try markers.first()).window(plan).end
   for marker in markers {
-    // No later marker can be heard sooner. If the delays are all equal, this stops at once.
-    if marker.sample + plan.least_delay >= first { break }
-    first = min(first, marker.sound(plan))
+    // No later marker's window can end sooner. If the delays are all equal, this stops at once.
+    if marker.sample + plan.least_delay + plan.after >= first { break }
+    first = min(first, marker.window(plan).end)
   }
 
   first
@@ -73,7 +61,7 @@ pub type Session {
   pub readonly seen: Set<Marker> = Set(),   // so that one that's sent again isn't counted twice
   pub readonly has_ended: Bool = false,
   pub readonly verdicts: ProofOnly<List<Verdict>> = proof_only([]),  // in the order they were given
-  next_sound: SoundSample? = none,  // so that a sample needn't look through the waiting markers
+  first_end: Int? = none,  // so that a sample needn't look through the waiting markers
 }
   claim @recording.channels == @plan.channels.size and @recording.retain() == @plan.retain
   claim @exclusions.channels() == @plan.channels.size
@@ -83,7 +71,7 @@ pub type Session {
   claim @losses.size == @plan.conditions.size and @seen.size <= max_markers
   claim every marker in @waiting { marker.condition < @plan.conditions.size }
   claim is_in_order(@waiting)
-  claim is_first_sound(@next_sound, @waiting, @plan)
+  claim is_first_end(@first_end, @waiting, @plan)
 
   // A waiting marker's window is retained, unless it already lacks a sample that was never sent.
   claim every marker in @waiting {
@@ -213,7 +201,7 @@ pub spec fn Session.marker_to_take(self, sample: SampleNumber, name: Str) -> Mar
   condition = @plan.conditions.find_where(each => each.name == name) else return none
   marker = Marker { sample, condition }
   is_late = marker.start(@plan) < @recording.next - @plan.retain
-  must_wait = not is_late and not @has_ended and marker.end(@plan) > @recording.next
+  must_wait = not is_late and not @is_due(marker)
   has_room = @seen.size < max_markers and not (must_wait and @waiting.size >= max_waiting)
   if has_room and not @seen.has(marker) { marker } else { none }
 }
@@ -230,7 +218,7 @@ pub fn Session.add_marker(edit self, sample: SampleNumber, name: Str) -> Arrival
   claim identical(self, Session {
     ..old self,
     waiting: @waiting,
-    next_sound: @next_sound,
+    first_end: @first_end,
     seen: @seen,
     losses: @losses,
     verdicts: @verdicts,
@@ -261,11 +249,11 @@ pub fn Session.add_marker(edit self, sample: SampleNumber, name: Str) -> Arrival
   condition =
     @plan.conditions.find_where(each => each.name == name) else fail Refusal.unknown_condition(name)
   marker = Marker { sample, condition }
-  sound = marker.sound(@plan)
-  is_late = sound - @plan.before < @recording.oldest()
+  window = marker.window(@plan)
+  is_late = window.start < @recording.oldest()
   if @seen.has(marker) { fail Refusal.repeated_marker(sample, name) }
   if @seen.size >= max_markers { fail Refusal.too_many_markers }
-  if not is_late and not @is_due(sound) and @waiting.size >= max_waiting {
+  if not is_late and window.end > @horizon() and @waiting.size >= max_waiting {
     fail Refusal.too_many_waiting
   }
 
@@ -278,7 +266,7 @@ pub fn Session.add_marker(edit self, sample: SampleNumber, name: Str) -> Arrival
 
   place = @waiting.find_where(each => each.sample > sample) else @waiting.size
   @waiting.insert(place, marker)
-  @next_sound = min(@next_sound else sound, sound)
+  @first_end = min(@first_end else window.end, window.end)
   :in_time
 }
 
@@ -311,14 +299,20 @@ pub fn Session.end(edit self) {
   @has_ended = true
 }
 
-fn Session.is_due(self, sound: SoundSample) -> Bool {
-  @has_ended or sound + @plan.after <= @recording.next
+// A marker is due once no more of its window can come.
+pub spec fn Session.is_due(self, marker: Marker) -> Bool {
+  @has_ended or marker.end(@plan) <= @recording.next
+}
+
+// No sample before this one is still to come.
+fn Session.horizon(self) -> Int {
+  if @has_ended { Int.max_value() } else { @recording.next }
 }
 
 pub fn Session.has_answer(self) -> Bool {
-  claim result == any marker in @waiting { @has_ended or marker.end(@plan) <= @recording.next }
+  claim result == any marker in @waiting { @is_due(marker) }
 
-  @next_sound is some(sound) and @is_due(sound)
+  @first_end is some(end) and end <= @horizon()
 }
 
 pub spec fn Session.has_average(self, condition: Int) -> Bool {
@@ -340,7 +334,7 @@ pub fn Session.next_answer(edit self) -> Answer? {
   claim identical(self, Session {
     ..old self,
     waiting: @waiting,
-    next_sound: @next_sound,
+    first_end: @first_end,
     averages: @averages,
     losses: @losses,
     verdicts: @verdicts,
@@ -348,7 +342,7 @@ pub fn Session.next_answer(edit self) -> Answer? {
 
   // Each answer takes just its own marker off the list, and comes when the window has passed.
   claim if result is some(answer) {
-    (old @waiting).find_where(each => @has_ended or each.end(@plan) <= @recording.next) is some(at)
+    (old @waiting).find_where(each => @is_due(each)) is some(at)
       and answer.marker == (old @waiting)[at]
       and @waiting == (old @waiting).without(at)
   }
@@ -358,15 +352,12 @@ pub fn Session.next_answer(edit self) -> Answer? {
   }
 
   claim if result is none { identical(self, old self) }
-  claim (result is none)
-    == every marker in old @waiting { not @has_ended and marker.end(@plan) > @recording.next }
-
-  claim if result is some(answer) { @has_ended or answer.marker.end(@plan) <= @recording.next }
+  claim (result is none) == every marker in old @waiting { not @is_due(marker) }
 
   // A trial is cut around its sound, which is its own condition's delay after its marker.
   claim if result is some(Answer { marker, outcome, .. }) {
-    delay = @plan.conditions[marker.condition].delay
-    outcome == judge(@plan, @recording, @exclusions, marker.sample + delay)
+    sound = marker.sample + @plan.conditions[marker.condition].delay
+    outcome == judge(@plan, @recording, @exclusions, sound - @plan.before)
   }
 
   // However long it waited, and whatever overlaps it, a marker gets every sample that was sent.
@@ -396,10 +387,10 @@ pub fn Session.next_answer(edit self) -> Answer? {
 
   if not @has_answer() { return none }
   had_enough = @has_enough()
-  place = @waiting.find_where(each => @is_due(each.sound(@plan))) else panic("one is due")
+  place = @waiting.find_where(each => each.window(@plan).end <= @horizon()) else panic("one is due")
   marker = @waiting.remove(place)
-  @next_sound = first_sound(@waiting, @plan)
-  outcome = judge(@plan, @recording, @exclusions, marker.sound(@plan))
+  @first_end = first_end_of(@waiting, @plan)
+  outcome = judge(@plan, @recording, @exclusions, marker.window(@plan).start)
   match outcome {
     :accepted(waves) => @averages[marker.condition].add(waves)
     :spoiled(_) | :excluded(_) | :incomplete => @losses[marker.condition].rejected += 1

@@ -4,10 +4,11 @@ import server/listener { Connection }
 import ./handlers {
   add_marker, add_samples, change_channel, is_caught_up, send_answers, send_status,
 }
+import ./marker { Marker }
 import ./plan { Plan }
 import ./protocol { Ready }
 import ./requests { read_request }
-import ./session { Marker, Session }
+import ./session { Session }
 import ./transcript { Transcript, verdicts_in }
 
 // A volunteer may rest between blocks of tones, and closing the connection would lose the averages.

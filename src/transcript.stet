@@ -1,10 +1,11 @@
 // The one way to send a reply, and so the place where a shutdown stops them. Only proofs see the
 // list of what was sent.
 import server/listener { Connection }
+import ./marker { Marker }
 import ./plan { Name, Plan }
 import ./protocol { Reply }
 import ./recording { SampleNumber }
-import ./session { Fate, Marker, Session, Verdict }
+import ./session { Fate, Session, Verdict }
 import ./shutdown { Grace }
 
 pub unique type Transcript {
