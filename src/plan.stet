@@ -52,7 +52,6 @@ pub type Plan {
   pub readonly after: SampleCount,     // the sound's own sample, and those that follow it
   pub readonly retain: SampleCount,    // how many of the latest samples are kept for late markers
   pub readonly conditions: List<Condition>,
-  pub readonly least_delay: Delay,
   pub readonly criteria: Criteria,
 }
   where 1 <= channels.size <= max_channels
@@ -64,7 +63,6 @@ pub type Plan {
     and 2 <= criteria.flat_samples <= before + after
   claim @channels.all_distinct(name => name) and @conditions.all_distinct(each => each.name)
   claim @reference.size <= @channels.size
-  claim every condition in @conditions { @least_delay <= condition.delay }
 
   // A blink check that's on has somewhere to look.
   claim if @criteria.blink is not none { not @watchers().is_empty() }
@@ -206,8 +204,7 @@ pub fn Plan.new(setup: Setup) -> Plan fails BadSetup {
     if not setup.conditions.has(name) { refuse("delays names {name}, which isn't a condition") }
   }
 
-  least_delay = conditions.map(each => each.delay).min() else panic("there's a condition")
-  Plan { channels, reference, essential, before, after, retain, conditions, least_delay, criteria }
+  Plan { channels, reference, essential, before, after, retain, conditions, criteria }
 }
 
 fn Setup.criteria(self, reference: [Size]) -> Criteria fails BadSetup {

@@ -187,7 +187,7 @@ fn in_microvolts(waves: [Wave?]) -> List<List<Microvolts>?> {
 
 pub spec fn Status.describes(self, session: Session) -> Bool {
   @next_sample == session.recording.next
-    and @waiting == session.waiting.size
+    and @waiting == session.waiting.markers.size
     and @enough == session.has_enough()
     and @conditions.size == session.plan.conditions.size
     and every at, condition in session.plan.conditions {
@@ -220,7 +220,7 @@ pub fn status(session: Session) -> Status {
 
   Status {
     next_sample: session.recording.next,
-    waiting: session.waiting.size,
+    waiting: session.waiting.markers.size,
     enough: session.has_enough(),
     conditions,
   }

@@ -5,35 +5,9 @@ import ./marker { Marker }
 import ./outcome { Outcome, judge }
 import ./plan { Plan, max_markers }
 import ./recording { Recording, Row, SampleNumber, max_sample_number }
+import ./waiting { Waiting }
 
 pub const max_waiting = 10_000
-
-spec fn is_in_order(markers: [Marker]) -> Bool {
-  every later in 0..markers.size {
-    every earlier in 0..later { markers[earlier].sample <= markers[later].sample }
-  }
-}
-
-// Whether `first` is the earliest end of the markers' windows, or is none and there are no markers.
-spec fn is_first_end(first: Int?, markers: [Marker], plan: Plan) -> Bool {
-  end = first else return markers.is_empty()
-  markers.any(marker => marker.end(plan) == end) and markers.all(marker => marker.end(plan) >= end)
-}
-
-fn first_end_of(markers: [Marker], plan: Plan) -> Int? {
-  proved require is_in_order(markers)
-  proved require every marker in markers { marker.condition < plan.conditions.size }
-  claim is_first_end(result, markers, plan)
-
-  var first = (try markers.first()).window(plan).end
-  for marker in markers {
-    // No later marker's window can end sooner. If the delays are all equal, this stops at once.
-    if marker.sample + plan.least_delay + plan.after >= first { break }
-    first = min(first, marker.window(plan).end)
-  }
-
-  first
-}
 
 pub data Losses { rejected: Size = 0, missed: Size = 0 }
 
@@ -55,13 +29,12 @@ pub type Session {
   pub readonly plan: Plan,
   pub readonly recording: Recording,
   pub readonly exclusions: Exclusions,
-  pub readonly averages: List<Average>,     // one for each condition
-  pub readonly losses: List<Losses>,        // one for each condition
-  pub readonly waiting: List<Marker> = [],  // markers that have no answer yet, by `sample`
-  pub readonly seen: Set<Marker> = Set(),   // so that one that's sent again isn't counted twice
+  pub readonly waiting: Waiting,
+  pub readonly averages: List<Average>,    // one for each condition
+  pub readonly losses: List<Losses>,       // one for each condition
+  pub readonly seen: Set<Marker> = Set(),  // so that one that's sent again isn't counted twice
   pub readonly has_ended: Bool = false,
   pub readonly verdicts: ProofOnly<List<Verdict>> = proof_only([]),  // in the order they were given
-  first_end: Int? = none,  // so that a sample needn't look through the waiting markers
 }
   claim @recording.channels == @plan.channels.size and @recording.retain() == @plan.retain
   claim @exclusions.channels() == @plan.channels.size
@@ -69,12 +42,10 @@ pub type Session {
     average.channels == @plan.channels.size and average.size == @plan.before + @plan.after
   }
   claim @losses.size == @plan.conditions.size and @seen.size <= max_markers
-  claim every marker in @waiting { marker.condition < @plan.conditions.size }
-  claim is_in_order(@waiting)
-  claim is_first_end(@first_end, @waiting, @plan)
+  claim @waiting.fits(@plan)
 
   // A waiting marker's window is retained, unless it already lacks a sample that was never sent.
-  claim every marker in @waiting {
+  claim every marker in @waiting.markers {
     start = marker.start(@plan)
     start >= @recording.oldest()
       or not @recording.was_sent(start, min(marker.end(@plan), @recording.next))
@@ -82,7 +53,7 @@ pub type Session {
 
   // A marker that was taken either waits or has one verdict, and no other marker does either.
   claim every marker: Marker {
-    @waiting.count_of(marker) + @verdicts.count(verdict => verdict.marker == marker)
+    @waiting.markers.count_of(marker) + @verdicts.count(verdict => verdict.marker == marker)
       == if @seen.has(marker) { 1 } else { 0 }
   }
 
@@ -97,7 +68,7 @@ pub type Session {
       == @averages[condition].trial_count
         + @losses[condition].rejected
         + @losses[condition].missed
-        + @waiting.count(marker => marker.condition == condition)
+        + @waiting.markers.count(marker => marker.condition == condition)
   }
 
 pub type Arrival = in_time | too_late
@@ -144,7 +115,7 @@ pub Refusal is Shown {
 
 pub fn Session.new(take plan: Plan) -> Session {
   claim identical(result.plan, old plan)
-    and result.waiting.is_empty()
+    and result.waiting.markers.is_empty()
     and result.recording.next == 0
   claim result.seen.is_empty() and result.verdicts.is_empty() and not result.has_ended
   claim every average in result.averages { average.trial_count == 0 }
@@ -152,9 +123,10 @@ pub fn Session.new(take plan: Plan) -> Session {
 
   recording = Recording(plan.channels.size, plan.retain)
   exclusions = Exclusions(plan.channels.size)
+  waiting = Waiting(plan)
   averages = List.filled(plan.conditions.size, Average(plan.channels.size, plan.trial_size()))
   losses = List.filled(plan.conditions.size, Losses {})
-  Session { plan, recording, exclusions, averages, losses }
+  Session { plan, recording, exclusions, waiting, averages, losses }
 }
 
 // Whether each row has a number that's new and in range, and a reading for each channel.
@@ -185,7 +157,7 @@ pub fn Session.add_sample(edit self, number: SampleNumber, take row: Row) {
 
   // Unless the recorder skipped some, no sample that a waiting marker needs is dropped.
   claim if number == old @recording.next {
-    every marker in @waiting {
+    every marker in @waiting.markers {
       every needed in marker.start(@plan)..number {
         @recording.get(needed) == (old @recording).get(needed)
       }
@@ -202,7 +174,7 @@ pub spec fn Session.marker_to_take(self, sample: SampleNumber, name: Str) -> Mar
   marker = Marker { sample, condition }
   is_late = marker.start(@plan) < @recording.next - @plan.retain
   must_wait = not is_late and not @is_due(marker)
-  has_room = @seen.size < max_markers and not (must_wait and @waiting.size >= max_waiting)
+  has_room = @seen.size < max_markers and not (must_wait and @waiting.markers.size >= max_waiting)
   if has_room and not @seen.has(marker) { marker } else { none }
 }
 
@@ -218,7 +190,6 @@ pub fn Session.add_marker(edit self, sample: SampleNumber, name: Str) -> Arrival
   claim identical(self, Session {
     ..old self,
     waiting: @waiting,
-    first_end: @first_end,
     seen: @seen,
     losses: @losses,
     verdicts: @verdicts,
@@ -234,16 +205,18 @@ pub fn Session.add_marker(edit self, sample: SampleNumber, name: Str) -> Arrival
   claim match (old self).marker_to_take(sample, name) {
     none => fails
     some(marker) => succeeds and @has_taken(marker, old self) and match result {
-      :in_time => is_permutation(@waiting, old @waiting + [marker]) and @verdicts == old @verdicts
-      :too_late => @waiting == old @waiting
+      :in_time => is_permutation(@waiting.markers, old @waiting.markers + [marker])
+        and @verdicts == old @verdicts
+      :too_late => @waiting.markers == old @waiting.markers
         and @verdicts == old @verdicts + [Verdict { marker, fate: :missed }]
     }
   }
 
   // It waits behind every marker at the same sample, so ties are answered in order of arrival.
   claim if succeeds and result is :in_time {
-    place = (old @waiting).find_where(later => later.sample > sample) else (old @waiting).size
-    @waiting.without(place) == old @waiting
+    place = (old @waiting.markers).find_where(later => later.sample > sample)
+      else (old @waiting.markers).size
+    @waiting.markers.without(place) == old @waiting.markers
   }
 
   condition =
@@ -253,7 +226,7 @@ pub fn Session.add_marker(edit self, sample: SampleNumber, name: Str) -> Arrival
   is_late = window.start < @recording.oldest()
   if @seen.has(marker) { fail Refusal.repeated_marker(sample, name) }
   if @seen.size >= max_markers { fail Refusal.too_many_markers }
-  if not is_late and window.end > @horizon() and @waiting.size >= max_waiting {
+  if not is_late and window.end > @horizon() and @waiting.markers.size >= max_waiting {
     fail Refusal.too_many_waiting
   }
 
@@ -264,9 +237,7 @@ pub fn Session.add_marker(edit self, sample: SampleNumber, name: Str) -> Arrival
     return :too_late
   }
 
-  place = @waiting.find_where(each => each.sample > sample) else @waiting.size
-  @waiting.insert(place, marker)
-  @first_end = min(@first_end else window.end, window.end)
+  @waiting.add(marker, @plan)
   :in_time
 }
 
@@ -310,9 +281,9 @@ fn Session.horizon(self) -> Int {
 }
 
 pub fn Session.has_answer(self) -> Bool {
-  claim result == any marker in @waiting { @is_due(marker) }
+  claim result == any marker in @waiting.markers { @is_due(marker) }
 
-  @first_end is some(end) and end <= @horizon()
+  @waiting.has_due(@horizon())
 }
 
 pub spec fn Session.has_average(self, condition: Int) -> Bool {
@@ -334,7 +305,6 @@ pub fn Session.next_answer(edit self) -> Answer? {
   claim identical(self, Session {
     ..old self,
     waiting: @waiting,
-    first_end: @first_end,
     averages: @averages,
     losses: @losses,
     verdicts: @verdicts,
@@ -342,9 +312,9 @@ pub fn Session.next_answer(edit self) -> Answer? {
 
   // Each answer takes just its own marker off the list, and comes when the window has passed.
   claim if result is some(answer) {
-    (old @waiting).find_where(each => @is_due(each)) is some(at)
-      and answer.marker == (old @waiting)[at]
-      and @waiting == (old @waiting).without(at)
+    (old @waiting.markers).find_where(each => @is_due(each)) is some(at)
+      and answer.marker == (old @waiting.markers)[at]
+      and @waiting.markers == (old @waiting.markers).without(at)
   }
 
   claim if result is some(Answer { marker, outcome, .. }) {
@@ -352,7 +322,7 @@ pub fn Session.next_answer(edit self) -> Answer? {
   }
 
   claim if result is none { identical(self, old self) }
-  claim (result is none) == every marker in old @waiting { not @is_due(marker) }
+  claim (result is none) == every marker in old @waiting.markers { not @is_due(marker) }
 
   // A trial is cut around its sound, which is its own condition's delay after its marker.
   claim if result is some(Answer { marker, outcome, .. }) {
@@ -387,9 +357,7 @@ pub fn Session.next_answer(edit self) -> Answer? {
 
   if not @has_answer() { return none }
   had_enough = @has_enough()
-  place = @waiting.find_where(each => each.window(@plan).end <= @horizon()) else panic("one is due")
-  marker = @waiting.remove(place)
-  @first_end = first_end_of(@waiting, @plan)
+  marker = @waiting.take_due(@horizon(), @plan)
   outcome = judge(@plan, @recording, @exclusions, marker.window(@plan).start)
   match outcome {
     :accepted(waves) => @averages[marker.condition].add(waves)

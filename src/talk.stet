@@ -126,7 +126,10 @@ fn run_session(edit connection: Connection, edit sent: Transcript, edit session:
     }
   }
 
-  claim if succeeds { sent.agrees_with(session) and session.waiting.is_empty() }
+  claim if succeeds {
+    sent.agrees_with(session) and session.waiting.markers.is_empty()
+  }
+
   claim if succeeds {
     sent.replies.last() is some(:summary(summary)) and summary.describes(session)
   }
