@@ -1,5 +1,6 @@
 // Finds what spoils a trial: flat channels, jumps, blinks and drifts.
 import ./flatness { goes_flat, has_flat_stretch }
+import ./plan { max_channels }
 import ./recording { Window }
 import ./trial { Level, Trial, Wave, max_level }
 import ./volts { Reading }
@@ -95,7 +96,8 @@ pub spec fn Criteria.is_reported(
 // `reference` has the positions of the reference channels.
 pub fn Criteria.inspect(self, window: Window, waves: Trial, reference: [Size]) -> Finding? {
   require @fits(window.size) and waves.size == window.size
-  proved require every channel in reference { channel < window.size }
+  proved require window.size <= max_channels
+    and every channel in reference { channel < window.size }
   proved require every channel, place in waves { (place is none) == (window[channel] is none) }
   proved require every place in window {
     if place is some(readings) { 2 <= @flat_samples <= readings.size }
@@ -109,7 +111,7 @@ pub fn Criteria.inspect(self, window: Window, waves: Trial, reference: [Size]) -
   claim if result is some(found) { @is_reported(found, window, waves, reference) }
 
   if @flat is some(limit) {
-    in_reference = flags_of(reference, window.size)
+    in_reference = flags_of(reference)
     channels = @checked.filter(channel => {
       readings = window[channel] else return false
       wave = waves[channel] else return false
@@ -145,12 +147,13 @@ pub fn Criteria.inspect(self, window: Window, waves: Trial, reference: [Size]) -
 }
 
 // For each channel, whether it's one of those chosen. A common average names every channel, so
-// searching the list for each of them would be slow.
-fn flags_of(chosen: [Size], channels: Size) -> List<Bool> {
-  proved require every channel in chosen { channel < channels }
-  claim result.size == channels and every channel, flag in result { flag == chosen.has(channel) }
+// searching the list for each of them would be slow. It's an array so that a trial needn't allocate
+// it.
+fn flags_of(chosen: [Size]) -> [Bool; max_channels] {
+  proved require every channel in chosen { channel < max_channels }
+  claim every channel, flag in result { flag == chosen.has(channel) }
 
-  var flags = List.filled(channels, false)
+  var flags = [false; max_channels]
   for channel in chosen { flags[channel] = true }
   flags
 }

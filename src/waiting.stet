@@ -43,7 +43,7 @@ pub fn Waiting.add(edit self, marker: Marker, plan: Plan) {
   proved require @fits(plan) and marker.condition < plan.conditions.size
   claim @fits(plan)
 
-  place = @markers.find_where(each => each.sample > marker.sample) else @markers.size
+  place = @markers.partition_point(each => each.sample <= marker.sample)
   @markers.insert(place, marker)
   end = marker.window(plan).end
   @first_end = min(@first_end else end, end)
@@ -69,10 +69,11 @@ fn first_end_of(markers: [Marker], least_delay: Delay, plan: Plan) -> Int? {
   proved require every condition in plan.conditions { least_delay <= condition.delay }
   claim is_first_end(result, markers, plan)
 
+  least_reach = least_delay + plan.after  // from a marker to the end of its window
   var first = (try markers.first()).window(plan).end
   for marker in markers {
     // No later marker's window can end sooner. If the delays are all equal, this stops at once.
-    if marker.sample + least_delay + plan.after >= first { break }
+    if marker.sample + least_reach >= first { break }
     first = min(first, marker.window(plan).end)
   }
 
