@@ -1,16 +1,61 @@
 # Brain Wave Trial Cutter
 
-A TCP server that cuts streaming scalp recordings into trials around stimulus markers. It subtracts a reference, levels each trial against the moments before its sound, rejects blinks, jumps, drifts and flat channels, and returns running averages. An electrode that fails can be set aside, and brought back, without ending the session, and each condition can allow for a delay between its marker and its sound.
+A TCP server for researchers who play sounds to a volunteer, and record the brain's response with electrodes on the scalp.
 
-    stet build
-    tmp/main --listen 127.0.0.1:9000
+The response to one sound is only a few microvolts, and is buried in the rest of the brain's activity. So the sound is played many times, the same stretch of the recording is cut out around each one, and the stretches are averaged. The response is alike each time and remains, while the rest cancels out. A single blink or loose electrode is large enough to spoil that average, so stretches that have one must be kept out of it. This server does all of that while the recording goes on, and says when there's enough to stop.
 
-To see it work, run `examples/oddball.py 127.0.0.1 9000` in another terminal. It plays a recorder and a blinking volunteer, and draws the averages.
+These are the words that the rest of this page uses:
+- The **recorder** is the program that connects to the server and streams the recording. One connection is one **session**.
+- A **channel** is one electrode, and a **sample** is a reading of every channel at one moment. Samples are numbered.
+- A **marker** gives the sample at which a sound was played. It may arrive late.
+- A **condition** is a kind of sound, such as a common tone or a rare one. Each marker names one, and each condition has its own average.
+- A **trial** is the stretch that's cut around one marker's sound, and its **window** is the samples that it covers.
+- The **reference** is the channels whose mean is subtracted from every channel, to remove the noise that they share. It's often the mastoids, which are behind the ears.
+- A channel's **baseline** is its mean just before the sound. A trial is **leveled** by subtracting that too, so that all trials start from zero.
+
+The server answers each marker with its trial and the new average, or with the reason why there's no trial, such as a blink, a jump, a drift or a flat channel. An electrode that fails can be set aside, and brought back, without ending the session. Each condition can allow for a delay between its marker and its sound.
+
+## A first session
+Build the server and start it, from the top of this project. It runs until you press Ctrl-C.
+
+```sh
+stet build
+tmp/main --listen 127.0.0.1:9000
+```
+
+In another terminal, play the recorder. This uses bash to connect, and sends a setup for the channels Cz and M1, four samples, a marker for a tone at sample 2, and the end of the session.
+
+```sh
+bash -c 'exec 3<>/dev/tcp/127.0.0.1/9000; cat >&3; cat <&3' <<'EOF'
+{"type":"setup","channels":["Cz","M1"],"reference":["M1"],"before":2,"after":2,"retain":6,"conditions":{"tone":1}}
+{"type":"samples","first":0,"rows":[[10,1],[13,2],[20,1],[15,2]]}
+{"type":"marker","sample":2,"condition":"tone"}
+{"type":"end"}
+EOF
+```
+
+It prints the server's replies:
+
+```json
+{"type":"ready","trial_size":4}
+{"type":"trial","sample":2,"condition":"tone","values":[[-1.000,1.000,9.000,3.000],[0.000,0.000,0.000,0.000]]}
+{"type":"average","condition":"tone","trials":1,"values":[[-1.000,1.000,9.000,3.000],[0.000,0.000,0.000,0.000]]}
+{"type":"enough"}
+{"type":"summary","next_sample":4,"waiting":0,"enough":true,"conditions":{"tone":{"wanted":1,"accepted":1,"rejected":0,"missed":0}}}
+```
+
+Cz less the reference M1 is 9, 11, 19 and 13 microvolts. The two samples before the tone give it a baseline of 10, so its trial is −1, 1, 9 and 3. The setup asked for one trial, so that's enough.
+
+For a session of a realistic size, run this. It plays a recorder and a blinking volunteer, and draws the averages.
+
+```sh
+python3 examples/oddball.py 127.0.0.1 9000
+```
 
 There's no sign-in or encryption, so listen only on a network that you trust.
 
 ## The protocol
-One connection is one session. Each message is a JSON object on a line of its own, and voltages are in microvolts. Here `>` is the recorder and `<` is the server:
+Each message is a JSON object on a line of its own, and voltages are in microvolts. Here `>` is the recorder and `<` is the server:
 
     > {"type":"setup","channels":["Cz","M1"],"reference":["M1"],"before":2,"after":2,"retain":6,"conditions":{"tone":1}}
     < {"type":"ready","trial_size":4}
@@ -125,7 +170,7 @@ Too little remains, and the trial is rejected as `excluded`, if it leaves out an
 - half or more of a reference that isn't empty, since one mastoid isn't the same reference as two
 - a blink channel, when `blink` is on and no blink channel remains, not counting a lone reference
 
-Each channel is averaged over the condition's accepted trials that kept it, and is `null` if there are none. `trials`, `accepted` and `enough` count all accepted trials. Just when some channel has fewer, the `average` has `counts`, with a number for each channel in the setup's order, and so does that condition in `status` and `summary`.
+Each channel is averaged over the condition's accepted trials that kept it, and is `null` if there are none. `trials`, `accepted` and `enough` count all accepted trials. Just when some channel has fewer, the `average` has `counts`, with a number for each channel in the setup's order, and so does that condition in `status` and `summary`. So `enough` can come while a channel has no trials, unless that channel is in `essential`.
 
 ### Limits
 | | At most |
@@ -142,7 +187,14 @@ Each channel is averaged over the condition's accepted trials that kept it, and 
 The largest session needs about 270 MB, and the server admits only as many as could all be that large (one with 400 MB, three with 2 GB and 37 with 24 GiB), whichever addresses they call from. Any more are told `the server is full`, and no session is closed to make room. But it always admits one, so give it at least 400 MB, or a large session may be cut off without an error. It runs on one core, where a minute of 256 channels at 2,048 Hz, with a trial each second, took 3 s.
 
 ## What's proved, and what's tested
-The proofs run from each request, once it's parsed, to each reply, before it's written as JSON. They hold for any requests in any order, for as long as the connection lasts. A *quota* is one of the counts under "Limits".
+These are the promises that matter most, and each is proved:
+- **Every accepted trial is aligned to its sound.** It has exactly the agreed number of samples on each channel that it keeps.
+- **A trial that fails a check is never accepted.** That goes by the setup's own limits, so see "What the checks let through" too.
+- **A rejected or missed trial never affects an average.** Each channel's average is the mean of just its condition's accepted trials that kept it.
+- **A marker that comes too late is reported as missed,** and overlapping trials each get their full window.
+- **Every marker that's taken gets exactly one answer,** if the recorder ends its session.
+
+The lists below give these and the other proved rules in full, and then what's only tested. The proofs run from each request, once it's parsed, to each reply, before it's written as JSON. They hold for any requests in any order, for as long as the connection lasts. A *quota* is one of the counts under "Limits".
 
 **What comes in**
 - A first message that's a valid setup within the quotas starts a session, and nothing else does. The session has every setting that was asked for, and the right default for `flat_samples`, `blink_channels` and a condition's delay. Its first reply is `ready`, with the right trial size, and a second setup gets an error.
@@ -173,21 +225,25 @@ The proofs run from each request, once it's parsed, to each reply, before it's w
 
 **Where the proofs stop.** They take the operating system's reads on trust. They don't show that a reply that's sent reaches the recorder, or that a connection lasts until `end`. These are only tested:
 - Reading and writing JSON, which includes a setup's other defaults and the range of each field, and the wording of errors.
-- That a session with no delays, or only zeros, gets the same replies as before there were delays. Its speed was compared by hand.
 - That no stray `ready`, `excluded`, `restored`, `status`, `summary` or `error` is sent.
 - That a rejection lists its channels once each and in order, and which way a baseline's half rounds.
 - That a recorder that got `ready` never loses its session to another caller. It's proved that a session reads only from a connection that's marked as one that the listener may never evict. That the listener heeds the mark, and how many places it has, are only tested, from loopback addresses.
-- That the quotas are the numbers above, and the timeouts, shutdown and memory.
+- That the quotas are the numbers above, and the timeouts, shutdown, exit codes and memory.
 
-src/model.tests compares the whole server with a plain model, on generated setups and sessions that include mistakes. It checks every reply, and which message it follows. src/scenes/ has examples and misbehaving clients, and test/ runs the built server at its largest sizes and when it's full. slow/trickle.py, which takes 80 s and is run by hand, has a slow recorder on a full server. It hasn't been tried with a real amplifier.
+src/model.tests compares the whole server with a plain model, on generated setups and sessions that include mistakes. It checks every reply, and which message it follows. src/scenes/ has examples and misbehaving clients, in a file for each subject, and test/ runs the built server at its largest sizes and when it's full. slow/trickle.py, which takes 80 s and is run by hand, has a slow recorder on a full server. It hasn't been tried with a real amplifier.
 
 ## The code
 | In src/ | |
 |-|-|
-| main, talk, protocol | The listener, one connection's loop, and the messages |
+| main, listening | The command line, and the listener's settings and goodbyes |
+| talk | One connection's loop |
+| requests, protocol | Reading each line, and the messages |
+| handlers | What each request does, and the replies that it gets |
 | transcript | Sends each reply, and lists them for the proofs |
+| shutdown | Ends a session between two replies when the server stops |
 | plan | Checks a setup |
-| session | Keeps markers waiting, and decides when each is answered |
+| session | Takes samples and markers, and decides when each marker is answered |
+| marker, waiting | A marker's window, and the markers that have no answer yet |
 | recording | The retained samples |
 | exclusions | Which channels are set aside, and at which samples |
 | outcome, trial, artifacts, flatness | Judge one marker: cut, see what remains, reference, level and check |
