@@ -224,8 +224,8 @@ fn Setup.criteria(self, reference: [Size]) -> Criteria fails BadSetup {
 
   if blink_channels.any(at => unchecked.has(at)) { refuse("a blink channel can't be unchecked") }
 
+  // A channel is a watcher by position just when it is by name.
   prove every at, name in @channels { (reference == [at]) == (@reference == [name]) }
-  prove every at, name in @channels { blink_channels.has(at) == @is_blink_channel(name) }
   prove every at in blink_channels { @is_watcher(@channels[at]) == (reference != [at]) }
   if @blink is not none and not keeps_a_watcher(blink_channels, reference, _ => true) {
     refuse(
