@@ -207,7 +207,7 @@ The lists below give these and the other proved rules in full, and then what's o
 **Trials**
 - An accepted trial leaves out just the channels that are excluded at some sample of its window when it's answered, and keeps every essential channel.
 - It has exactly `before` + `after` samples on each channel that it keeps. They're the ones that were sent around its sound, less the mean of the reference channels that remain, and leveled to within half a nanovolt. Position `before` is the marker's sample plus its condition's delay.
-- Whatever valid readings a left-out channel has, they change nothing in that trial's answer, or in what it adds to an average. But a NaN, a `null` or a reading over 10 V gets its whole block refused, even on an excluded channel.
+- Whatever valid readings a left-out channel has, they change nothing in that trial's answer, or in what it adds to an average. But a NaN, an infinity, a `null` or a reading over 10 V gets its whole block refused, even on an unchecked or excluded channel.
 - A marker is missed just when its window begins before the retained samples as it arrives. Any other marker is `incomplete` only if a sample of its window was never taken, so overlapping trials each get their full window, however the samples are split into blocks.
 - A trial with a full window is rejected as `excluded` just when too little remains, with just the channels that it leaves out. If enough remains, it's accepted just when the channels that it keeps pass every check. Otherwise its reason is the first of `flat`, `jump`, `blink` and `drift` that applies, with just the channels that show it.
 - Unless `flat` is off, a flat stretch in the readings of a channel that's checked and kept is found wherever it is in the window, and in an accepted trial, no checked channel outside the reference has one in its values.
